@@ -1,0 +1,72 @@
+// Solves (AᵀA + d²I) x = b, for a matrix A whose rows each have a few entries close together.
+//
+// The rows are rotated one at a time into a triangular factor (Givens QR). Forming AᵀA and
+// factoring that would be quicker, but would round away any d below 1e-8, and with it the
+// difference between a slender frame and a loose one.
+import math
+
+pub data Entry { column: Size, value: F64 }
+
+// Entries of about 1 round by far more than this. Skipping smaller ones avoids subnormal floats,
+// which are slow.
+const negligible = 1e-40
+
+// Each row starts at the diagonal, and leaves off its trailing zeros.
+pub type Factor { rows: List<List<F64>> }
+
+// The entries should be scaled to about 1 at most, and `damping` is d.
+pub fn Factor.new(column_count: Size, rows: [List<Entry>], damping: F64) -> Factor {
+  var factor = Factor { rows: List.filled(column_count, List.filled(1, damping)) }
+  var scratch = List.filled(column_count, 0.0), end = 0
+
+  // Taking the rows from left to right keeps the work on each inside the band.
+  starts = rows.map(row => row.min_by(entry => entry.column)?.column else column_count)
+  for at in List.filled_by(rows.size, at => at).sorted_by(at => starts[at]) {
+    for entry in rows[at] {
+      scratch[entry.column] += entry.value
+      end = max(end, entry.column + 1)
+    }
+
+    for column in starts[at]..end {
+      if scratch[column].abs() > negligible {
+        edit row = factor.rows[column]
+        row.grow_to(end - column, 0.0)
+        rotate(edit row, edit scratch[column..end])
+      }
+
+      scratch[column] = 0.0
+    }
+  }
+
+  factor
+}
+
+// Turns two rows together so that the first entry of `incoming` moves into `kept`.
+simd fn rotate(edit kept: [F64], edit incoming: [F64]) {
+  require kept.size == incoming.size, kept.size > 0
+
+  radius = (kept[0] * kept[0] + incoming[0] * incoming[0]).sqrt()
+  (cos, sin) = (kept[0] / radius, incoming[0] / radius)
+  for at in 0..kept.size {
+    (a, b) = (kept[at], incoming[at])
+    kept[at] = cos * a + sin * b
+    incoming[at] = cos * b - sin * a
+  }
+}
+
+pub simd fn Factor.solve(self, take b: List<F64>) -> List<F64> {
+  var x = b
+  for at, row in @rows {
+    if x[at] == 0.0 { continue }
+    solved = x[at] / row[0]
+    x[at] = solved
+    edit part = x[at..at + row.size]
+    for offset in 1..row.size { part[offset] -= row[offset] * solved }
+  }
+
+  for at, row in reverse @rows {
+    x[at] = (x[at] - math.dot(row[1..], x[at + 1..at + row.size])) / row[0]
+  }
+
+  x
+}
