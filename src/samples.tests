@@ -1,4 +1,5 @@
 // Lattices that several modules' tests share.
+import random
 import ./lattice { Lattice, Load, Strut, Support, Vector }
 
 pub fn load(joint: Int, x: F64, y: F64) -> Load { Load { joint, force: Vector { x, y } } }
@@ -16,4 +17,41 @@ pub fn sketch(joints: [(F64, F64)], struts: [(Int, Int)], pins: [Int], loads: [L
 // A 3-4-5 wall bracket. Its level strut is compressed by 8, and its sloping one is pulled by 10.
 pub fn bracket() -> Lattice {
   sketch([(0.0, 0.0), (0.0, 3.0), (4.0, 0.0)], [(0, 2), (1, 2)], [0, 1], [load(2, 0.0, -6.0)])
+}
+
+// A grid that's pinned along its left side, with a weight at the middle of its right side.
+pub fn cantilever(columns: Size, rows: Size, reach: Size = 2) -> Lattice {
+  Lattice {
+    ..Lattice.grid(columns, rows, reach),
+    supports: List.filled_by(rows, row => Support { joint: row * columns }),
+    load_sets: [[load(rows / 2 * columns + columns - 1, 0.0, -1.0)]],
+  }
+}
+
+// A small rigid grid, which may be bent out of shape, on a pin and a roller, with loads anywhere.
+pub fn random_rigid(edit rng: random.Rng) -> Lattice {
+  columns = 2 + rng.below(3)
+  var lattice = Lattice.grid(columns, 2 + rng.below(2), 1 + rng.below(2))
+  if rng.chance(0.5) {
+    for edit joint in lattice.joints {
+      joint += Vector { x: F64(rng.below(4)), y: F64(rng.below(4)) } * 0.1
+    }
+  }
+
+  lattice.supports = [Support { joint: 0 }, Support { joint: columns - 1, hold: :rolls_along_x }]
+  joint_count = lattice.joints.size
+  if rng.chance(0.3) {
+    lattice.supports.push(Support { joint: rng.below(joint_count), hold: :rolls_along_y })
+  }
+
+  lattice.load_sets = List.filled_by(1 + rng.below(3), _ => List.filled_by(1 + rng.below(3), _ => {
+    load(rng.below(joint_count), F64(rng.below(3) - 1), F64(rng.below(7) - 3))
+  }))
+
+  lattice
+}
+
+pub fn are_near(actual: [F64], expected: [F64], tolerance: F64 = 1e-9) -> Bool {
+  actual.size == expected.size
+    and every at in 0..actual.size { actual[at].is_near(expected[at], tolerance) }
 }

@@ -1,0 +1,65 @@
+// Textbook statics, slow and dense, for tests to compare with. It calls none of the package's code.
+import math
+import ./lattice { Lattice, Load }
+
+// A list with an x and a y for each joint, in which those that a support holds are zero.
+fn without_held(lattice: Lattice, take parts: List<F64>) -> List<F64> {
+  for support in lattice.supports {
+    if support.hold is not :rolls_along_x { parts[2 * support.joint] = 0.0 }
+    if support.hold is not :rolls_along_y { parts[2 * support.joint + 1] = 0.0 }
+  }
+
+  parts
+}
+
+fn load_vector(lattice: Lattice, loads: [Load]) -> List<F64> {
+  var parts = List.filled(2 * lattice.joints.size, 0.0)
+  for load in loads {
+    parts[2 * load.joint] += load.force.x
+    parts[2 * load.joint + 1] += load.force.y
+  }
+
+  without_held(lattice, parts)
+}
+
+fn length(lattice: Lattice, strut: Int) -> F64 {
+  (lattice.joints[lattice.struts[strut].to] - lattice.joints[lattice.struts[strut].from]).length()
+}
+
+// How much a strut stretches as each joint moves along each axis.
+fn stretch_vector(lattice: Lattice, strut: Int) -> List<F64> {
+  (from, to) = (lattice.struts[strut].from, lattice.struts[strut].to)
+  force = (lattice.joints[to] - lattice.joints[from]) / length(lattice, strut)
+  load_vector(lattice, [Load { joint: to, force }, Load { joint: from, force: -force }])
+}
+
+// The direct stiffness method, by Gauss-Jordan elimination. It takes the largest pivot each time,
+// and leaves a coordinate still if it has no stiffness left.
+pub fn tensions(lattice: Lattice, units: [Int], loads: [Load]) -> List<F64> {
+  var forces = load_vector(lattice, loads)
+  size = forces.size
+  rates = List.filled_by(units.size, at => F64(units[at]) / length(lattice, at).powi(2))
+  var matrix = List.filled(size, List.filled(size, 0.0)), pivots = List<Int>()
+  for strut, rate in rates {
+    stretch = stretch_vector(lattice, strut)
+    for i in 0..size {
+      for j in 0..size { matrix[i][j] += rate * stretch[i] * stretch[j] }
+    }
+  }
+
+  loop {
+    unused = List.filled_by(size, at => at).filter(at => not pivots.has(at))
+    pivot = unused.max_by(at => matrix[at][at]) else break
+    if matrix[pivot][pivot] <= 1e-13 * math.sum(rates) { break }
+    pivots.push(pivot)
+    for i in 0..size {
+      if i == pivot { continue }
+      ratio = matrix[i][pivot] / matrix[pivot][pivot]
+      for j in 0..size { matrix[i][j] -= ratio * matrix[pivot][j] }
+      forces[i] -= ratio * forces[pivot]
+    }
+  }
+
+  moves = List.filled_by(size, at => if pivots.has(at) { forces[at] / matrix[at][at] } else { 0.0 })
+  List.filled_by(units.size, at => rates[at] * math.dot(stretch_vector(lattice, at), moves))
+}

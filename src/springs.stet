@@ -1,0 +1,153 @@
+// Solves a lattice as a system of linear springs.
+//
+// A frame that carries its loads can still be loose in ways that no load tries, and then its
+// equations have no single answer. So each joint is tied to the ground by a tether, a spring far
+// too weak to matter beside a strut. Whatever the struts can't carry ends up on the tethers.
+import graph { Graph }
+import ./band { Entry, Factor }
+import ./lattice { Lattice, Load, Vector }
+
+// The square root of a tether's stiffness, as a fraction of that of its joint's stiffest strut. It
+// has to be well above a float's rounding, and well below the softest way in which a frame bends.
+const tether = 1e-11
+
+// These are forces left over at a joint, as fractions of the largest load.
+const wanted_imbalance = 1e-11
+const allowed_imbalance = 1e-6
+
+const max_corrections = 6
+
+// `freedom` is 1 along an axis that the joint may move on, and 0 along one that a support holds.
+// The joint's equations are numbers `column` and `column + 1`, and are divided by `scale`.
+type Joint { column: Size, freedom: Vector, scale: F64 }
+
+// `root` is the square root of the spring's stiffness.
+type Spring { strut: Size, from: Int, to: Int, direction: Vector, root: F64 }
+
+pub type Springs { joints: List<Joint>, springs: List<Spring>, strut_count: Size, factor: Factor }
+
+// A strut's units are its volume, so its stiffness is its units over the square of its length.
+pub fn Springs.of_material(lattice: Lattice, units: [Int]) -> Springs {
+  assemble(lattice, List.filled_by(units.size, at => F64(units[at]).sqrt() / lattice.length(at)))
+}
+
+fn assemble(lattice: Lattice, roots: [F64]) -> Springs {
+  var springs = List<Spring>(), stiffest = List.filled(lattice.joints.size, 0.0)
+  for strut, root in roots {
+    if root == 0.0 { continue }
+    (from, to) = (lattice.struts[strut].from, lattice.struts[strut].to)
+    springs.push(Spring { strut, from, to, direction: lattice.direction(strut), root })
+    for joint in [from, to] { stiffest[joint] = max(stiffest[joint], root) }
+  }
+
+  var joints = stiffest.map(root => {
+    Joint {
+      column: 0,
+      freedom: Vector { x: 1.0, y: 1.0 },
+      scale: if root > 0.0 { root } else { 1.0 },
+    }
+  })
+
+  for place, joint in banded_order(joints.size, springs) { joints[joint].column = 2 * place }
+  for support in lattice.supports {
+    if support.hold.holds_x { joints[support.joint].freedom.x = 0.0 }
+    if support.hold.holds_y { joints[support.joint].freedom.y = 0.0 }
+  }
+
+  rows = springs.map(spring => {
+    pull = spring.direction * spring.root
+    joints[spring.from].entries(-pull) + joints[spring.to].entries(pull)
+  })
+
+  factor = Factor(2 * joints.size, rows, tether)
+  Springs { joints, springs, strut_count: roots.size, factor }
+}
+
+fn Joint.entries(self, pull: Vector) -> List<Entry> {
+  scaled = pull * @freedom / @scale
+  [Entry { column: @column, value: scaled.x }, Entry { column: @column + 1, value: scaled.y }]
+}
+
+// Orders the joints so that neighbors are close together, however the user numbered them. Each
+// connected piece is swept breadth first, from one of its far ends.
+fn banded_order(joint_count: Size, springs: [Spring]) -> List<u32> {
+  var neighbors = List.filled(joint_count, List<Int>())
+  for spring in springs {
+    neighbors[spring.from].push(spring.to)
+    neighbors[spring.to].push(spring.from)
+  }
+
+  links = Graph.of_lists(neighbors)
+  var is_seen = List.filled(joint_count, false), is_placed = List.filled(joint_count, false)
+  var order = List<u32>()
+  for joint in 0..joint_count {
+    far_end = links.mark_reached(edit is_seen, [joint], (_, _) => true).last() else continue
+    order.append(links.mark_reached(edit is_placed, [Int(far_end)], (_, _) => true))
+  }
+
+  order
+}
+
+// Returns each strut's tension under loads that act together, or none if they can't be balanced.
+pub fn Springs.tensions(self, loads: [Load]) -> List<F64>? {
+  var tensions = List.filled(@strut_count, 0.0), unbalanced = @relative_forces(loads)
+  for _ in 0..max_corrections {
+    // Even a rounding error sends a loose joint a long way on its tether, which would drown the
+    // struts' stretches. So the tethers' part is taken out first.
+    loose = @tether_forces(unbalanced)
+    moves = @displacements(List.filled_by(loose.size, at => unbalanced[at] - loose[at]))
+    for spring in @springs {
+      stretch = (moves[spring.to] - moves[spring.from]).dot(spring.direction)
+      tension = stretch * spring.root * spring.root
+      tensions[spring.strut] += tension
+      unbalanced[spring.from] += spring.direction * @joints[spring.from].freedom * tension
+      unbalanced[spring.to] -= spring.direction * @joints[spring.to].freedom * tension
+    }
+
+    if are_within(unbalanced, wanted_imbalance) { break }
+  }
+
+  if not are_within(unbalanced, allowed_imbalance) { return none }
+  largest = @largest_force(loads)
+  tensions.map(tension => tension * largest)
+}
+
+// This is false for a NaN.
+fn are_within(forces: [Vector], limit: F64) -> Bool { forces.all(force => force.length() <= limit) }
+
+// The total force on each joint that no support takes directly, as a fraction of the largest load.
+fn Springs.relative_forces(self, loads: [Load]) -> List<Vector> {
+  var forces = List.filled(@joints.size, Vector.zero())
+  largest = @largest_force(loads)
+  if largest == 0.0 { return forces }
+  for load in loads {
+    forces[load.joint] += load.force * @joints[load.joint].freedom / largest
+  }
+
+  forces
+}
+
+fn Springs.largest_force(self, loads: [Load]) -> F64 {
+  loads.map(load => (load.force * @joints[load.joint].freedom).max_abs_component()).max() else 0.0
+}
+
+fn Springs.tether_forces(self, forces: [Vector]) -> List<Vector> {
+  moves = @displacements(forces)
+  List.filled_by(moves.size, at => {
+    root = tether * @joints[at].scale
+    moves[at] * root * root
+  })
+}
+
+fn Springs.displacements(self, forces: [Vector]) -> List<Vector> {
+  var scaled = List.filled(2 * @joints.size, 0.0)
+  for at, joint in @joints {
+    scaled[joint.column] = forces[at].x / joint.scale
+    scaled[joint.column + 1] = forces[at].y / joint.scale
+  }
+
+  solved = @factor.solve(scaled)
+  @joints.map(
+    joint => Vector { x: solved[joint.column], y: solved[joint.column + 1] } / joint.scale
+  )
+}

@@ -1,0 +1,44 @@
+import random
+import ./model
+import ./samples { are_near, bracket, cantilever, load, random_rigid, sketch }
+
+fn solved(lattice: Lattice, units: [Int]) -> List<F64> {
+  Springs.of_material(lattice, units).tensions(lattice.load_sets[0]) else panic("unbalanced")
+}
+
+test "a bracket's forces are set by its shape, whatever it's made of" {
+  expect are_near(solved(bracket(), [each(1, 1_000_000_000), 7]), [-8.0, 10.0])
+}
+
+test "struts in a line share a load by their stiffness, though their joint is loose sideways" {
+  line = sketch([(0.0, 0.0), (0.3, 0.4), (0.9, 1.2)], [(0, 1), (1, 2)], [0, 2], [load(1, 3.0, 4.0)])
+  expect are_near(solved(line, [1, 1]), [4.0, -1.0])
+  expect are_near(solved(line, [1, 4]), [2.5, -2.5])
+  expect are_near(solved(line, [0, 4]), [0.0, -5.0])
+}
+
+test "a load that the struts can't balance has no answer" {
+  expect Springs.of_material(bracket(), [0, 1]).tensions(bracket().load_sets[0]) is none
+}
+
+test "a load on a pin strains nothing" {
+  expect Springs.of_material(bracket(), [1, 1]).tensions([load(0, 1.0, 2.0)]) == [0.0, 0.0]
+}
+
+test "a boom a thousand times as long as it's deep has the right moment at the wall" {
+  boom = cantilever(1001, 2, 1)
+  tensions = solved(boom, boom.struts.map(_ => 1))
+  var pull = 0.0
+  for at, strut in boom.struts {
+    if strut.from == 0 { pull += tensions[at] * boom.direction(at).x }
+  }
+
+  expect pull.is_near(-1000.0, 1e-6)
+}
+
+test "tensions agree with the textbook method" (seed: u32) {
+  var rng = random.new(seed)
+  lattice = random_rigid(edit rng)
+  units = lattice.struts.map(_ => 1 + rng.below(1000))
+  expect are_near(solved(lattice, units), model.tensions(lattice, units, lattice.load_sets[0]))
+}
