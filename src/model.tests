@@ -63,3 +63,31 @@ pub fn tensions(lattice: Lattice, units: [Int], loads: [Load]) -> List<F64> {
   moves = List.filled_by(size, at => if pivots.has(at) { forces[at] / matrix[at][at] } else { 0.0 })
   List.filled_by(units.size, at => rates[at] * math.dot(stretch_vector(lattice, at), moves))
 }
+
+// The loads that some struts can balance, as an orthonormal basis.
+pub type Balanceable { basis: List<List<F64>> }
+
+pub fn Balanceable.new(lattice: Lattice, is_alive: [Bool]) -> Balanceable {
+  var found = Balanceable { basis: [] }
+  for strut, alive in is_alive {
+    if not alive { continue }
+    rest = found.remainder(found.remainder(stretch_vector(lattice, strut)))
+    size = math.dot(rest, rest).sqrt()
+    if size > 1e-9 { found.basis.push(rest.map(part => part / size)) }
+  }
+
+  found
+}
+
+fn Balanceable.remainder(self, take parts: List<F64>) -> List<F64> {
+  for unit in @basis {
+    along = math.dot(unit, parts)
+    for at in 0..parts.size { parts[at] -= along * unit[at] }
+  }
+
+  parts
+}
+
+pub fn Balanceable.has(self, lattice: Lattice, loads: [Load]) -> Bool {
+  @remainder(load_vector(lattice, loads)).all(part => part.abs() < 1e-8)
+}

@@ -55,3 +55,16 @@ pub fn are_near(actual: [F64], expected: [F64], tolerance: F64 = 1e-9) -> Bool {
   actual.size == expected.size
     and every at in 0..actual.size { actual[at].is_near(expected[at], tolerance) }
 }
+
+// A small lattice that has lost some struts, and often can't carry its loads.
+pub fn random_gappy(edit rng: random.Rng) -> Lattice {
+  var lattice = random_rigid(edit rng)
+  lattice.struts.retain(_ => rng.chance(0.7))
+  lattice
+}
+
+// A triangle that's pinned at its top, with equal weights on its other corners.
+pub fn see_saw() -> Lattice {
+  loads = [load(1, 0.0, -1.0), load(2, 0.0, -1.0)]
+  sketch([(0.0, 3.0), (-4.0, 0.0), (4.0, 0.0)], [(0, 1), (0, 2), (1, 2)], [0], loads)
+}

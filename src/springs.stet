@@ -4,6 +4,7 @@
 // equations have no single answer. So each joint is tied to the ground by a tether, a spring far
 // too weak to matter beside a strut. Whatever the struts can't carry ends up on the tethers.
 import graph { Graph }
+import random
 import ./band { Entry, Factor }
 import ./lattice { Lattice, Load, Vector }
 
@@ -17,6 +18,12 @@ const allowed_imbalance = 1e-6
 
 const max_corrections = 6
 
+// A load is carried if no tether takes more than this fraction of it.
+const carried_tolerance = 1e-9
+
+// A joint is free if its tether takes more than this when every joint is pushed by about 1.
+const free_tolerance = 1e-6
+
 // `freedom` is 1 along an axis that the joint may move on, and 0 along one that a support holds.
 // The joint's equations are numbers `column` and `column + 1`, and are divided by `scale`.
 type Joint { column: Size, freedom: Vector, scale: F64 }
@@ -29,6 +36,11 @@ pub type Springs { joints: List<Joint>, springs: List<Spring>, strut_count: Size
 // A strut's units are its volume, so its stiffness is its units over the square of its length.
 pub fn Springs.of_material(lattice: Lattice, units: [Int]) -> Springs {
   assemble(lattice, List.filled_by(units.size, at => F64(units[at]).sqrt() / lattice.length(at)))
+}
+
+// Gives each living strut the same stiffness, for questions that are only about the frame's shape.
+pub fn Springs.of_shape(lattice: Lattice, is_alive: [Bool]) -> Springs {
+  assemble(lattice, is_alive.map(alive => if alive { 1.0 } else { 0.0 }))
 }
 
 fn assemble(lattice: Lattice, roots: [F64]) -> Springs {
@@ -86,6 +98,28 @@ fn banded_order(joint_count: Size, springs: [Spring]) -> List<u32> {
   }
 
   order
+}
+
+// Returns the joint that gives way most under loads that act together, or none if they're carried.
+pub fn Springs.yielding_joint(self, loads: [Load]) -> Int? {
+  forces = @tether_forces(@relative_forces(loads))
+  if are_within(forces, carried_tolerance) { return none }
+  forces.find_max_by(force => force.length())
+}
+
+// Says of each joint whether it can move without stretching a strut. Pushing all the joints at
+// random stirs every such motion. The seed is fixed, and there are several pushes in case the
+// motions cancel at a joint in one of them.
+pub fn Springs.free_joints(self) -> List<Bool> {
+  var rng = random.new(1), is_free = List.filled(@joints.size, false)
+  for _ in 0..3 {
+    pushes = @joints.map(joint => Vector { x: rng.normal(), y: rng.normal() } * joint.freedom)
+    for joint, force in @tether_forces(pushes) {
+      if force.length() > free_tolerance { is_free[joint] = true }
+    }
+  }
+
+  is_free
 }
 
 // Returns each strut's tension under loads that act together, or none if they can't be balanced.

@@ -1,0 +1,56 @@
+import random
+import ./model { Balanceable }
+import ./samples { bracket, cantilever, load, random_gappy, see_saw, sketch }
+
+test "a square with no diagonal carries a weight, but not a push from the side" {
+  corners = [(0.0, 0.0), (1.0, 0.0), (1.0, 1.0), (0.0, 1.0)]
+  var square = sketch(corners, [(1, 2), (2, 3), (3, 0)], [0, 1], [load(2, 0.0, -1.0)])
+  expect find_demands(square).size == 1
+  square.load_sets.push([load(3, 1.0, 0.0)])
+  expect find_demands(square) fails Loose { load_sets: [1], free_joints: [2, 3] }
+}
+
+test "loads that only stand together are one demand" {
+  var lattice = see_saw()
+  expect find_demands(lattice) == [Demand { loads: lattice.load_sets[0] }]
+  lattice.load_sets[0][0].force.y = -1.001
+  expect find_demands(lattice) fails Loose { load_sets: [0], free_joints: [1, 2] }
+}
+
+test "a large load doesn't hide a tiny one that has no support" {
+  var lattice = bracket()
+  lattice.joints.push(lattice.joints[2] * 2.0)
+  lattice.load_sets[0].push(load(3, 0.0, 1e-30))
+  expect find_demands(lattice) fails Loose { load_sets: [0], free_joints: [3] }
+}
+
+test "a line that's only bent by rounding can't carry a load across it" {
+  joints = [(0.0, 0.0), (0.1, each(0.3, F64(F32(0.3)))), (0.3, 0.9)]
+  line = sketch(joints, [(0, 1), (1, 2)], [0, 2], [load(1, 1.0, 0.0)])
+  expect find_demands(line) fails Loose { load_sets: [0], free_joints: [1] }
+}
+
+test "only the joints beyond a long boom's unbraced bay are free" {
+  var boom = cantilever(300, 2, 1)
+  boom.struts.retain(strut => (strut.from, strut.to) is not (297, 598) | (298, 597))
+  expect find_demands(boom) fails Loose { load_sets: [0], free_joints: [298, 299, 598, 599] }
+}
+
+test "refusals agree with textbook statics" (seed: u32) {
+  var rng = random.new(seed)
+  lattice = random_gappy(edit rng)
+  balanceable = Balanceable(lattice, lattice.struts.map(_ => true))
+  load_sets = List
+    .filled_by(lattice.load_sets.size, set => set)
+    .filter(set => not balanceable.has(lattice, lattice.load_sets[set]))
+  free_joints = List.filled_by(lattice.joints.size, joint => joint).filter(joint => {
+    [load(joint, 1.0, 0.0), load(joint, 0.0, 1.0)].any(push => not balanceable.has(lattice, [push]))
+  })
+
+  _ = find_demands(lattice) catch loose {
+    expect loose == Loose { load_sets, free_joints }
+    return
+  }
+
+  expect load_sets.is_empty()
+}
