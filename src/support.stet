@@ -4,7 +4,7 @@ import ./lattice { Lattice, Load }
 import ./springs { Springs }
 
 // Loads that the frame has to be able to carry with no others on it.
-pub type Demand { loads: List<Load> }
+type Demand { load_set: Int, loads: List<Load> }
 
 // The sets of loads that a lattice can't carry, and all its joints that move freely, both in order.
 pub data Loose { load_sets: List<Int>, free_joints: List<Int> }
@@ -15,32 +15,95 @@ pub Loose is Shown {
   }
 }
 
+// The struts of a lattice that are still alive. `is_needed` remembers those that couldn't be
+// removed, which stay needed however many others go.
+pub type Skeleton {
+  pub readonly lattice: Lattice,
+  pub readonly is_alive: List<Bool>,
+  is_needed: List<Bool>,
+  demands: List<Demand>,
+}
+  claim @is_alive.size == @lattice.struts.size
+  claim meets_demands(@lattice, @is_alive, @demands)
+
+pub fn Skeleton.new(take lattice: Lattice) -> Skeleton fails Loose {
+  claim if succeeds { identical(result.lattice, old lattice) }
+  claim if succeeds {
+    every alive in result.is_alive { alive }
+  }
+
+  is_alive = List.filled(lattice.struts.size, true)
+  shape = Springs.of_shape(lattice, is_alive)
+  demands = find_demands(lattice, shape)
+  if not meets_demands(lattice, is_alive, demands) { fail find_looseness(shape, demands) }
+  Skeleton { lattice, is_alive, is_needed: List.filled(is_alive.size, false), demands }
+}
+
+// Removes each of the faded struts in turn, unless a load needs it. The result is that of trying
+// them one by one, but whole runs are tried at once, since most can go.
+pub fn Skeleton.prune(edit self, faded: [Int]) {
+  claim identical(@lattice, old @lattice) and identical(@demands, old @demands)
+
+  // Only faded struts are removed, and none comes back.
+  claim every strut, alive in @is_alive {
+    alive == (old @is_alive)[strut] or (not alive and faded.has(strut))
+  }
+
+  var done = 0, stride = faded.size
+  while done < faded.size {
+    run = faded[done..].first_items(stride)
+    var survivors = copy @is_alive
+    for strut in run {
+      if not @is_needed[strut] { survivors[strut] = false }
+    }
+
+    if survivors == @is_alive or meets_demands(@lattice, survivors, @demands) {
+      @is_alive = survivors
+      done += run.size
+      stride = 2 * run.size
+    } else if run.size == 1 {
+      @is_needed[run[0]] = true
+      done += 1
+    } else {
+      stride = run.size / 2
+    }
+  }
+}
+
+fn meets_demands(lattice: Lattice, is_alive: [Bool], demands: [Demand]) -> Bool {
+  shape = Springs.of_shape(lattice, is_alive)
+  demands.all(demand => shape.yielding_joint(demand.loads) is none)
+}
+
 // Makes each load a demand of its own, so that a large one can't hide a small one, and two can't
 // prop each other up once the struts to the supports have gone. If the lattice can't carry some of
 // a set's loads alone, they may still balance each other, so those make one demand together.
-pub fn find_demands(lattice: Lattice) -> List<Demand> fails Loose {
-  shape = Springs.of_shape(lattice, List.filled(lattice.struts.size, true))
-  var demands = List<Demand>(), failed_sets = List<Int>(), is_free = shape.free_joints()
-  for set, loads in lattice.load_sets {
+fn find_demands(lattice: Lattice, shape: Springs) -> List<Demand> {
+  var demands = List<Demand>()
+  for load_set, loads in lattice.load_sets {
     var balancing = List<Load>()
     for load in loads {
       if shape.yielding_joint([load]) is none {
-        demands.push(Demand { loads: [load] })
+        demands.push(Demand { load_set, loads: [load] })
       } else {
         balancing.push(load)
       }
     }
 
-    if balancing.is_empty() { continue }
-    if shape.yielding_joint(balancing) is some(joint) {
-      failed_sets.push(set)
-      is_free[joint] = true  // A joint that's only just loose may not have counted as free.
-    }
-
-    demands.push(Demand { loads: balancing })
+    if not balancing.is_empty() { demands.push(Demand { load_set, loads: balancing }) }
   }
 
-  if failed_sets.is_empty() { return demands }
+  demands
+}
+
+fn find_looseness(shape: Springs, demands: [Demand]) -> Loose {
+  var load_sets = List<Int>(), is_free = shape.free_joints()
+  for demand in demands {
+    joint = shape.yielding_joint(demand.loads) else continue
+    load_sets.push(demand.load_set)
+    is_free[joint] = true  // A joint that's only just loose may not have counted as free.
+  }
+
   free_joints = List.filled_by(is_free.size, joint => joint).filter(joint => is_free[joint])
-  fail Loose { load_sets: failed_sets, free_joints }
+  Loose { load_sets, free_joints }
 }

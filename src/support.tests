@@ -1,39 +1,39 @@
 import random
 import ./model { Balanceable }
-import ./samples { bracket, cantilever, load, random_gappy, see_saw, sketch }
+import ./samples { bracket, cantilever, load, random_gappy, random_rigid, see_saw, sketch }
 
 test "a square with no diagonal carries a weight, but not a push from the side" {
   corners = [(0.0, 0.0), (1.0, 0.0), (1.0, 1.0), (0.0, 1.0)]
   var square = sketch(corners, [(1, 2), (2, 3), (3, 0)], [0, 1], [load(2, 0.0, -1.0)])
-  expect find_demands(square).size == 1
+  expect Skeleton(square).is_alive == [true, true, true]
   square.load_sets.push([load(3, 1.0, 0.0)])
-  expect find_demands(square) fails Loose { load_sets: [1], free_joints: [2, 3] }
+  expect Skeleton(square) fails Loose { load_sets: [1], free_joints: [2, 3] }
 }
 
 test "loads that only stand together are one demand" {
   var lattice = see_saw()
-  expect find_demands(lattice) == [Demand { loads: lattice.load_sets[0] }]
+  expect Skeleton(lattice).demands == [Demand { load_set: 0, loads: lattice.load_sets[0] }]
   lattice.load_sets[0][0].force.y = -1.001
-  expect find_demands(lattice) fails Loose { load_sets: [0], free_joints: [1, 2] }
+  expect Skeleton(lattice) fails Loose { load_sets: [0], free_joints: [1, 2] }
 }
 
 test "a large load doesn't hide a tiny one that has no support" {
   var lattice = bracket()
   lattice.joints.push(lattice.joints[2] * 2.0)
   lattice.load_sets[0].push(load(3, 0.0, 1e-30))
-  expect find_demands(lattice) fails Loose { load_sets: [0], free_joints: [3] }
+  expect Skeleton(lattice) fails Loose { load_sets: [0], free_joints: [3] }
 }
 
 test "a line that's only bent by rounding can't carry a load across it" {
   joints = [(0.0, 0.0), (0.1, each(0.3, F64(F32(0.3)))), (0.3, 0.9)]
   line = sketch(joints, [(0, 1), (1, 2)], [0, 2], [load(1, 1.0, 0.0)])
-  expect find_demands(line) fails Loose { load_sets: [0], free_joints: [1] }
+  expect Skeleton(line) fails Loose { load_sets: [0], free_joints: [1] }
 }
 
 test "only the joints beyond a long boom's unbraced bay are free" {
   var boom = cantilever(300, 2, 1)
   boom.struts.retain(strut => (strut.from, strut.to) is not (297, 598) | (298, 597))
-  expect find_demands(boom) fails Loose { load_sets: [0], free_joints: [298, 299, 598, 599] }
+  expect Skeleton(boom) fails Loose { load_sets: [0], free_joints: [298, 299, 598, 599] }
 }
 
 test "refusals agree with textbook statics" (seed: u32) {
@@ -47,10 +47,50 @@ test "refusals agree with textbook statics" (seed: u32) {
     [load(joint, 1.0, 0.0), load(joint, 0.0, 1.0)].any(push => not balanceable.has(lattice, [push]))
   })
 
-  _ = find_demands(lattice) catch loose {
+  _ = Skeleton(lattice) catch loose {
     expect loose == Loose { load_sets, free_joints }
     return
   }
 
   expect load_sets.is_empty()
+}
+
+test "a strut that only a tiny load needs is kept" {
+  loads = [load(2, 1e15, 0.0), load(2, 0.0, 1e-15)]
+  var skeleton = Skeleton(Lattice { ..bracket(), load_sets: [loads] })
+  skeleton.prune([1, 0])
+  expect skeleton.is_alive == [true, true]
+}
+
+test "loads that balance each other aren't cut off from their support" {
+  squeeze = [load(1, 1.0, 0.0), load(2, -1.0, 0.0)]
+  var skeleton =
+    Skeleton(sketch([(0.0, 0.0), (1.0, 0.0), (2.0, 0.0)], [(0, 1), (1, 2)], [0], squeeze))
+  skeleton.prune([0])
+  expect skeleton.is_alive == [true, true]
+}
+
+test "a see-saw keeps the struts that balance it" {
+  var skeleton = Skeleton(see_saw())
+  skeleton.prune([0, 1, 2])
+  expect skeleton.is_alive == [true, true, true]
+}
+
+test "pruning agrees with trying one strut at a time by textbook statics" (seed: u32) {
+  var rng = random.new(seed)
+  lattice = random_rigid(edit rng)
+  var faded = List.filled_by(lattice.struts.size, strut => strut).filter(_ => rng.chance(0.8))
+  rng.shuffle(edit faded)
+  var is_alive = lattice.struts.map(_ => true)
+  for strut in faded {
+    is_alive[strut] = false
+    balanceable = Balanceable(lattice, is_alive)
+    is_alive[strut] =
+      lattice.load_sets.any(set => set.any(one => not balanceable.has(lattice, [one])))
+  }
+
+  var skeleton = Skeleton(lattice)
+  skeleton.prune(faded[..faded.size / 2])
+  skeleton.prune(faded)
+  expect skeleton.is_alive == is_alive
 }
