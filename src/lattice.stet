@@ -46,7 +46,7 @@ pub Flaw is Shown {
   }
 }
 
-pub fn Lattice.first_flaw(self) -> Flaw? {
+internal fn Lattice.first_flaw(self) -> Flaw? {
   for at, joint in @joints {
     if not joint.is_finite() { return :joint_not_finite(at) }
   }
@@ -72,19 +72,38 @@ pub fn Lattice.first_flaw(self) -> Flaw? {
 
 fn Lattice.has_joint(self, joint: Int) -> Bool { 0 <= joint < @joints.size }
 
-pub fn Lattice.length(self, strut: Int) -> F64 {
+internal fn Lattice.length(self, strut: Int) -> F64 {
   span = @span(strut)
   span.x.hypot(span.y)
 }
 
 // The unit vector that points from a strut's first joint to its second.
-pub fn Lattice.direction(self, strut: Int) -> Vector {
+internal fn Lattice.direction(self, strut: Int) -> Vector {
   length = @length(strut)
   @span(strut).map(part => part / length)
 }
 
 fn Lattice.span(self, strut: Int) -> Vector {
   @joints[@struts[strut].to] - @joints[@struts[strut].from]
+}
+
+// For each joint, 1 along an axis that it may move on, and 0 along one that a support holds.
+internal fn Lattice.freedoms(self) -> List<Vector> {
+  var freedoms = List.filled(@joints.size, Vector { x: 1.0, y: 1.0 })
+  for support in @supports {
+    if support.hold.holds_x { freedoms[support.joint].x = 0.0 }
+    if support.hold.holds_y { freedoms[support.joint].y = 0.0 }
+  }
+
+  freedoms
+}
+
+// The total of the loads on each joint, leaving out what a support takes directly.
+internal fn Lattice.net_forces(self, loads: [Load]) -> List<Vector> {
+  freedoms = @freedoms()
+  var forces = List.filled(@joints.size, Vector.zero())
+  for load in loads { forces[load.joint] += load.force * freedoms[load.joint] }
+  forces
 }
 
 // A lattice of joints that are one apart, with no supports or loads yet. The joint at (x, y) is

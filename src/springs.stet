@@ -52,18 +52,10 @@ fn assemble(lattice: Lattice, roots: [F64]) -> Springs {
     for joint in [from, to] { stiffest[joint] = max(stiffest[joint], root) }
   }
 
-  var joints = stiffest.map(root => {
-    Joint {
-      column: 0,
-      freedom: Vector { x: 1.0, y: 1.0 },
-      scale: if root > 0.0 { root } else { 1.0 },
-    }
-  })
-
-  for place, joint in banded_order(joints.size, springs) { joints[joint].column = 2 * place }
-  for support in lattice.supports {
-    if support.hold.holds_x { joints[support.joint].freedom.x = 0.0 }
-    if support.hold.holds_y { joints[support.joint].freedom.y = 0.0 }
+  var joints = lattice.freedoms().map(freedom => Joint { column: 0, freedom, scale: 1.0 })
+  for place, joint in banded_order(joints.size, springs) {
+    joints[joint].column = 2 * place
+    if stiffest[joint] > 0.0 { joints[joint].scale = stiffest[joint] }
   }
 
   rows = springs.map(spring => {

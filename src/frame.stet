@@ -1,0 +1,82 @@
+// What the user gets back: the surviving members, their forces and the history of the stiffness.
+import ./lattice { Lattice }
+import ./springs { Springs }
+
+// A strut that has survived. `strut` is its position in the lattice's list, and `units` is its
+// volume. It has a tension for each load set, which is negative for compression.
+pub data Member { strut: Int, from: Int, to: Int, length: F64, units: Int, tensions: List<F64> }
+
+// The area of the member's cross section.
+pub fn Member.thickness(self) -> F64 { F64(@units) / @length }
+
+// How hard the member works over all the load sets: the root of the sum of its squared tensions.
+pub fn Member.effort(self) -> F64 { norm(@tensions) }
+
+// With one load, stiffness is its force over the distance that its joint gives way in its
+// direction. In general, it's the sum of the squared forces over the sum of force times distance.
+pub data Stage { stiffness: F64, member_count: Int }
+
+// The members are in the lattice's order. The history begins with the starting lattice, and has one
+// more stage for each round.
+pub data Frame { members: List<Member>, history: List<Stage> }
+
+// A frame has settled once this many rounds have pruned nothing and gained less than this fraction.
+const settling_rounds = 10
+const settling_gain = 1e-5
+
+pub fn Frame.is_settled(self) -> Bool {
+  if @history.size <= settling_rounds { return false }
+  (earlier, latest) = (@history[@history.size - 1 - settling_rounds], @history[@history.size - 1])
+  latest.member_count == earlier.member_count
+    and latest.stiffness <= earlier.stiffness * (1.0 + settling_gain)
+}
+
+// Makes a member of each strut with its units, and solves them under every load set. Returns none
+// if floats aren't enough to balance the loads.
+pub fn solve_members(lattice: Lattice, struts: [Int], units: [Int]) -> List<Member>? {
+  require struts.size == units.size
+
+  claim if result is some(members) {
+    members.map(member => member.strut) == struts and members.map(member => member.units) == units
+  }
+
+  var all_units = List.filled(lattice.struts.size, 0)
+  for at, strut in struts { all_units[strut] = units[at] }
+  springs = Springs.of_material(lattice, all_units)
+  var solutions = List<List<F64>>()
+  for loads in lattice.load_sets { solutions.push(try springs.tensions(loads)) }
+
+  List.filled_by(struts.size, at => {
+    strut = struts[at]
+    Member {
+      strut,
+      from: lattice.struts[strut].from,
+      to: lattice.struts[strut].to,
+      length: lattice.length(strut),
+      units: units[at],
+      tensions: solutions.map(tensions => tensions[strut]),
+    }
+  })
+}
+
+// Returns none if the stiffness doesn't fit in a float.
+pub fn measure(lattice: Lattice, members: [Member]) -> Stage? {
+  force = norm(lattice.load_sets.map(loads => {
+    norm(lattice.net_forces(loads).map(net => net.x.hypot(net.y)))
+  }))
+
+  // The work that the loads do is the sum of each member's squared tension over its stiffness.
+  root_of_work =
+    norm(members.map(member => { member.effort() * member.length / F64(member.units).sqrt() }))
+
+  stiffness = (force / root_of_work).powi(2)
+  if not (stiffness.is_finite() and stiffness > 0.0) { return none }
+  Stage { stiffness, member_count: members.size }
+}
+
+// The root of the sum of the squares, even where the squares themselves would overflow or vanish.
+fn norm(parts: [F64]) -> F64 {
+  var total = 0.0
+  for part in parts { total = total.hypot(part) }
+  total
+}
