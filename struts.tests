@@ -1,0 +1,121 @@
+import random
+import ./src/model { Balanceable }
+import ./src/samples { are_near, bracket, cantilever, load, random_gappy, see_saw, sketch }
+
+fn shares(frame: Frame) -> List<(Int, Int)> {
+  frame.members.map(member => (member.strut, member.units))
+}
+
+fn last_stiffness(frame: Frame) -> F64 { frame.history[frame.history.size - 1].stiffness }
+
+test "material goes to each strut by its force times its length" {
+  frame = grow(bracket(), 1000)
+  expect shares(frame) == [(0, 390), (1, 610)]  // That's 8 × 4 to 10 × 5.
+  expect are_near(frame.members.map(member => member.tensions[0]), [-8.0, 10.0])
+  expect frame.is_settled() and last_stiffness(frame) > frame.history[0].stiffness
+}
+
+fn three_cables() -> Lattice {
+  joints = [(-1.0, 1.0), (0.0, 1.0), (1.0, 1.0), (0.0, 0.0)]
+  sketch(joints, [(0, 3), (1, 3), (2, 3), (0, 1)], [0, 1, 2], [load(3, 0.0, -1.0)])
+}
+
+test "a weight ends up on the one cable that's straight above it" {
+  budget = each(4, 5, 1000, Int.max_value())
+  expect shares(grow(three_cables(), budget)) == [(1, budget)]
+}
+
+test "a faded cable is kept for the faintest breeze, in the weight's set or its own" {
+  var lattice = three_cables()
+  lattice.load_sets.push([])
+  lattice.load_sets[each(0, 1)].push(load(3, each(1e-6, 1e-300), 0.0))
+  expect grow(lattice, 1000).members.map(member => member.units).sorted() == [1, 999]
+}
+
+test "a short cantilever becomes the known best frame, two bars at right angles" {
+  frame = grow(cantilever(4, 7), 600_000)
+  expect frame.members.size == 6
+  expect last_stiffness(frame).is_near(600_000.0 / 36.0, 0.01)
+}
+
+test "a see-saw grows, though it could tip" {
+  expect shares(grow(see_saw(), 100)).map(share => share.0) == [0, 1, 2]
+}
+
+test "a loose lattice is refused with its free joints, whatever the budget" {
+  var lattice = bracket()
+  lattice.supports[1].hold = :rolls_along_x
+  expect grow(lattice, each(0, 100)) fails :loose(Loose { load_sets: [0], free_joints: [1, 2] })
+}
+
+test "other refusals say what's wrong" {
+  expect grow(bracket(), each(Int.min_value(), 0, 1)) fails :budget_too_small(2)
+  expect grow(Lattice { ..bracket(), joints: [] }, 9) fails :flawed(:strut_joint_missing(0))
+  expect grow(Lattice.grid(each(0, 3), 3), 99) fails :nothing_to_carry
+  idle: List<Load> = [load(0, 1.0, 1.0), load(2, 1.0, 0.0), load(2, -1.0, 0.0)]
+  expect grow(Lattice { ..bracket(), load_sets: [idle] }, 9) fails :nothing_to_carry
+}
+
+test "the units of length and force don't change the frame" {
+  var lattice = bracket()
+  scale = each(1e-100, 1e100)
+  for edit joint in lattice.joints { joint *= scale }
+  lattice.load_sets[0][0].force *= each(1e-150, 1e150)
+  expect shares(grow(lattice, 1000)) == [(0, 390), (1, 610)]
+}
+
+test "sizes that floats can't work with are refused" {
+  far = each(1e-300, 1e300, 1.7e308)
+  bar = sketch([(-far, 0.0), (far, 0.0)], [(0, 1)], [0], [load(1, 1.0, 0.0)])
+  expect grow(bar, 10) fails :beyond_precision
+}
+
+test "growth that's cut short says that it hasn't settled" {
+  max_rounds = each(0, 3)
+  frame = grow(cantilever(4, 3), 10_000, max_rounds: max_rounds)
+  expect frame.history.size == max_rounds + 1 and not frame.is_settled()
+}
+
+test "any numbers at all give a refusal or a finite frame" (
+  tip: Vector,
+  wall: Vector,
+  force: Vector,
+  budget: Int,
+  fade_below: Fraction,
+) {
+  var lattice = three_cables()
+  (lattice.joints[3], lattice.joints[0], lattice.load_sets[0][0].force) = (tip, wall, force)
+  frame = grow(lattice, budget, fade_below) catch _ { return }
+  expect frame.members.all(member => member.effort().is_finite())
+  expect frame.history.all(stage => 0.0 < stage.stiffness < F64.infinity())
+}
+
+test "every round spends the budget, supports the loads and has the textbook's forces" (seed: u32) {
+  var rng = random.new(seed)
+  lattice = random_gappy(edit rng)
+  budget = lattice.struts.size + rng.below([1, 50, 10_000][rng.below(3)])
+  at_first = Balanceable(lattice, lattice.struts.map(_ => true))
+  var growth = Growth(lattice, budget, [0.0, 0.02, 1.0][rng.below(3)]) catch refusal {
+    is_carried = lattice.load_sets.all(loads => at_first.has(lattice, loads))
+    expect if is_carried { refusal is :nothing_to_carry } else { refusal is :loose(_) }
+    return
+  }
+
+  for _ in 0..6 {
+    growth.step()
+    members = growth.frame.members
+    var units = lattice.struts.map(_ => 0)
+    for member in members { units[member.strut] = member.units }
+    expect units.sum() == budget and growth.frame.history.last()?.member_count == members.size
+
+    now = Balanceable(lattice, units.map(share => share > 0))
+    for set, loads in lattice.load_sets {
+      expect now.has(lattice, loads)
+      expect loads.all(one => now.has(lattice, [one]) == at_first.has(lattice, [one]))
+      tensions = model.tensions(lattice, units, loads)
+      for member in members {
+        expect member.tensions[set].is_near(tensions[member.strut], 1e-6)
+      }
+    }
+  }
+}
