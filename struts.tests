@@ -119,3 +119,20 @@ test "every round spends the budget, supports the loads and has the textbook's f
     }
   }
 }
+
+test "pruning costs little stiffness, even where straight runs are slightly kinked" {
+  var rng = random.new(each(0..6)), lattice = cantilever(6, 3)
+  kink = each(0.0, 1e-7, 1e-3, 0.5)
+  for edit joint in lattice.joints { joint += Vector { x: rng.float(), y: rng.float() } * kink }
+  frame = grow(lattice, 100_000)
+  expect frame.is_settled() and frame.members.size < lattice.struts.size / 2
+  expect frame.history.all(stage => last_stiffness(frame) >= 0.99 * stage.stiffness)
+}
+
+// If some members were strained more than others, moving material to them would stiffen the frame.
+test "a settled frame's members are equally strained, over all its load sets" {
+  var lattice = cantilever(6, 4)
+  lattice.load_sets.push([load(23, 1.0, 0.5), load(3, 0.0, -1.0)])
+  strains = grow(lattice, 1_000_000).members.map(member => member.effort() / member.thickness())
+  expect strains.all(strain => (strain / strains[0]).is_near(1.0, 0.02))
+}

@@ -29,11 +29,19 @@ pub type Fraction = F64 where 0.0 <= it <= 1.0
 
 pub const default_fade_below = 0.02
 
+// Without some struts, their forces take a detour. It may add this multiple of their own work, and
+// this fraction of the whole frame's.
+const detour_ratio = 2.0
+const detour_slack = 1e-4
+
 pub type Growth {
   pub readonly budget: Int,
   pub readonly frame: Frame,
   skeleton: Skeleton,
   fade_below: Fraction,
+  // The effort of each strut when it last faded. One that was kept isn't tried again until that has
+  // halved, since each try solves the frame.
+  faded_at: Map<Int, F64> = Map(),
 }
   claim spends_exactly(@frame.members, @budget)
 
@@ -74,9 +82,10 @@ pub fn Growth.step(edit self) fails Refusal {
   claim if fails { identical(self, old self) }
   claim if succeeds { @frame.history.size == old @frame.history.size + 1 }
 
+  faded = @faded_members()
   var skeleton = @skeleton
-  skeleton.prune(faded_struts(@frame.members, @budget, @fade_below))
-  survivors = @frame.members.filter(member => skeleton.is_alive[member.strut])
+  skeleton.prune(faded.map(member => member.strut), is_alive => @has_short_detours(is_alive))
+  survivors = @survivors(skeleton.is_alive) else fail :beyond_precision
   bids = survivors.map(member => Bid { strut: member.strut, work: work_of(member) })
   members = build(skeleton.lattice, @budget, bids)
   stage = measure(skeleton.lattice, members) else fail :beyond_precision
@@ -84,24 +93,46 @@ pub fn Growth.step(edit self) fails Refusal {
   @skeleton = skeleton
   @frame.members = members
   @frame.history.push(stage)
+  for member in faded { @faded_at[member.strut] = member.effort() }
 }
 
 // Volumes in proportion to this strain every member equally, which is the stiffest way to carry the
 // present forces.
 fn work_of(member: Member) -> F64 { member.effort() * member.length }
 
-// Returns the struts that have faded, idlest first, so that where a load needs one of several, the
+// Returns the members that have faded, idlest first, so that where a load needs one of several, the
 // best of them is kept.
-fn faded_struts(members: [Member], budget: Int, fade_below: Fraction) -> List<Int> {
+fn Growth.faded_members(self) -> List<Member> {
+  members = @frame.members
   average_effort = math.sum_of(members, member => member.effort()) / F64(members.size)
-  work_per_unit = math.sum_of(members, work_of) / F64(budget)
+  work_per_unit = math.sum_of(members, work_of) / F64(@budget)
   faded = members.filter(member => {
+    effort = member.effort()
+    if @faded_at.get(member.strut) is some(earlier) and effort >= earlier / 2.0 { return false }
+
     // A strut that doesn't earn a unit has faded too, unless it's only short, and works hard.
-    limit = if work_of(member) < work_per_unit { 1.0 } else { fade_below }
-    member.effort() < limit * average_effort
+    limit = if work_of(member) < work_per_unit { 1.0 } else { @fade_below }
+    effort < limit * average_effort
   })
 
-  faded.sorted_by(member => member.effort()).map(member => member.strut)
+  faded.sorted_by(member => member.effort())
+}
+
+// A thin strut that braces a slight kink in a thick one may be all that saves the frame from huge
+// forces elsewhere. The loads would still be supported without it, but barely.
+fn Growth.has_short_detours(self, is_alive: [Bool]) -> Bool {
+  survivors = @survivors(is_alive) else return false
+  removed_work = math.sum_of(@frame.members.filter(member => not is_alive[member.strut]), work_of)
+  limit = math.sum_of(@frame.members, work_of) * (1.0 + detour_slack) + detour_ratio * removed_work
+  math.sum_of(survivors, work_of) <= limit
+}
+
+// Returns the living members, with their present units and the forces that they'd carry alone.
+fn Growth.survivors(self, is_alive: [Bool]) -> List<Member>? {
+  living = @frame.members.filter(member => is_alive[member.strut])
+  if living.size == @frame.members.size { return living }
+  struts = living.map(member => member.strut)
+  solve_members(@skeleton.lattice, struts, living.map(member => member.units))
 }
 
 // A strut's call on the budget.

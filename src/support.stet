@@ -15,12 +15,10 @@ pub Loose is Shown {
   }
 }
 
-// The struts of a lattice that are still alive. `is_needed` remembers those that couldn't be
-// removed, which stay needed however many others go.
+// The struts of a lattice that are still alive.
 pub type Skeleton {
   pub readonly lattice: Lattice,
   pub readonly is_alive: List<Bool>,
-  is_needed: List<Bool>,
   demands: List<Demand>,
 }
   claim @is_alive.size == @lattice.struts.size
@@ -36,12 +34,12 @@ pub fn Skeleton.new(take lattice: Lattice) -> Skeleton fails Loose {
   shape = Springs.of_shape(lattice, is_alive)
   demands = find_demands(lattice, shape)
   if not meets_demands(lattice, is_alive, demands) { fail find_looseness(shape, demands) }
-  Skeleton { lattice, is_alive, is_needed: List.filled(is_alive.size, false), demands }
+  Skeleton { lattice, is_alive, demands }
 }
 
-// Removes each of the faded struts in turn, unless a load needs it. The result is that of trying
-// them one by one, but whole runs are tried at once, since most can go.
-pub fn Skeleton.prune(edit self, faded: [Int]) {
+// Removes each of the faded struts in turn, unless a load needs it or `is_acceptable` rejects the
+// struts that would be left. Whole runs are tried at once, since most can go.
+pub fn Skeleton.prune(edit self, faded: [Int], is_acceptable: fn([Bool]) -> Bool) {
   claim identical(@lattice, old @lattice) and identical(@demands, old @demands)
 
   // Only faded struts are removed, and none comes back.
@@ -53,16 +51,12 @@ pub fn Skeleton.prune(edit self, faded: [Int]) {
   while done < faded.size {
     run = faded[done..].first_items(stride)
     var survivors = copy @is_alive
-    for strut in run {
-      if not @is_needed[strut] { survivors[strut] = false }
-    }
-
-    if survivors == @is_alive or meets_demands(@lattice, survivors, @demands) {
+    for strut in run { survivors[strut] = false }
+    if meets_demands(@lattice, survivors, @demands) and is_acceptable(survivors) {
       @is_alive = survivors
       done += run.size
       stride = 2 * run.size
     } else if run.size == 1 {
-      @is_needed[run[0]] = true
       done += 1
     } else {
       stride = run.size / 2

@@ -58,7 +58,7 @@ test "refusals agree with textbook statics" (seed: u32) {
 test "a strut that only a tiny load needs is kept" {
   loads = [load(2, 1e15, 0.0), load(2, 0.0, 1e-15)]
   var skeleton = Skeleton(Lattice { ..bracket(), load_sets: [loads] })
-  skeleton.prune([1, 0])
+  skeleton.prune([1, 0], _ => true)
   expect skeleton.is_alive == [true, true]
 }
 
@@ -66,13 +66,13 @@ test "loads that balance each other aren't cut off from their support" {
   squeeze = [load(1, 1.0, 0.0), load(2, -1.0, 0.0)]
   var skeleton =
     Skeleton(sketch([(0.0, 0.0), (1.0, 0.0), (2.0, 0.0)], [(0, 1), (1, 2)], [0], squeeze))
-  skeleton.prune([0])
+  skeleton.prune([0], _ => true)
   expect skeleton.is_alive == [true, true]
 }
 
 test "a see-saw keeps the struts that balance it" {
   var skeleton = Skeleton(see_saw())
-  skeleton.prune([0, 1, 2])
+  skeleton.prune([0, 1, 2], _ => true)
   expect skeleton.is_alive == [true, true, true]
 }
 
@@ -90,7 +90,15 @@ test "pruning agrees with trying one strut at a time by textbook statics" (seed:
   }
 
   var skeleton = Skeleton(lattice)
-  skeleton.prune(faded[..faded.size / 2])
-  skeleton.prune(faded)
+  skeleton.prune(faded[..faded.size / 2], _ => true)
+  skeleton.prune(faded, _ => true)
   expect skeleton.is_alive == is_alive
+}
+
+test "a strut is kept if the caller rejects the frame without it" {
+  var lattice = bracket()
+  lattice.struts += bracket().struts
+  var skeleton = Skeleton(lattice)
+  skeleton.prune([0, 1], is_alive => is_alive[0])
+  expect skeleton.is_alive == [true, false, true, true]
 }
