@@ -10,7 +10,7 @@ import ./lattice { Lattice, Load, Vector }
 
 // The square root of a tether's stiffness, as a fraction of that of its joint's stiffest strut. It
 // has to be well above a float's rounding, and well below the softest way in which a frame bends.
-const tether = 1e-11
+const tether = 1e-9
 
 // These are forces left over at a joint, as fractions of the largest load.
 const wanted_imbalance = 1e-11
@@ -18,8 +18,9 @@ const allowed_imbalance = 1e-6
 
 const max_corrections = 6
 
-// A load is carried if no tether takes more than this fraction of it.
-const carried_tolerance = 1e-9
+// A load is carried if no tether takes more than this fraction of it. It has to be below `tether`,
+// or what's let through could pull hard on a run of struts that's only kinked by rounding.
+const carried_tolerance = 1e-10
 
 // A joint is free if its tether takes more than this when every joint is pushed by about 1.
 const free_tolerance = 1e-6
@@ -94,7 +95,7 @@ fn banded_order(joint_count: Size, springs: [Spring]) -> List<u32> {
 
 // Returns the joint that gives way most under loads that act together, or none if they're carried.
 pub fn Springs.yielding_joint(self, loads: [Load]) -> Int? {
-  forces = @tether_forces(@relative_forces(loads))
+  forces = @uncarried(@relative_forces(loads))
   if are_within(forces, carried_tolerance) { return none }
   forces.find_max_by(force => force.length())
 }
@@ -106,7 +107,7 @@ pub fn Springs.free_joints(self) -> List<Bool> {
   var rng = random.new(1), is_free = List.filled(@joints.size, false)
   for _ in 0..3 {
     pushes = @joints.map(joint => Vector { x: rng.normal(), y: rng.normal() } * joint.freedom)
-    for joint, force in @tether_forces(pushes) {
+    for joint, force in @uncarried(pushes) {
       if force.length() > free_tolerance { is_free[joint] = true }
     }
   }
@@ -155,6 +156,12 @@ fn Springs.relative_forces(self, loads: [Load]) -> List<Vector> {
 
 fn Springs.largest_force(self, loads: [Load]) -> F64 {
   loads.map(load => (load.force * @joints[load.joint].freedom).max_abs_component()).max() else 0.0
+}
+
+// A slender frame bends far enough to leave a little on its tethers. So the struts are given a
+// second try at that, and only what they can't carry at all remains.
+fn Springs.uncarried(self, forces: [Vector]) -> List<Vector> {
+  @tether_forces(@tether_forces(forces))
 }
 
 fn Springs.tether_forces(self, forces: [Vector]) -> List<Vector> {
