@@ -44,8 +44,14 @@ pub type Growth {
   faded_at: Map<Int, F64> = Map(),
 }
   claim spends_exactly(@frame.members, @budget)
+  // The frame has every strut that the loads were found to be supported by.
+  claim every strut, alive in @skeleton.is_alive { not alive or has_strut(@frame.members, strut) }
 
-pub spec fn spends_exactly(members: [Member], budget: Int) -> Bool {
+spec fn has_strut(members: [Member], strut: Int) -> Bool {
+  any member in members { member.strut == strut }
+}
+
+spec fn spends_exactly(members: [Member], budget: Int) -> Bool {
   members.sum(member => member.units) == budget and every member in members { member.units >= 1 }
 }
 
@@ -129,6 +135,12 @@ fn Growth.has_short_detours(self, is_alive: [Bool]) -> Bool {
 
 // Returns the living members, with their present units and the forces that they'd carry alone.
 fn Growth.survivors(self, is_alive: [Bool]) -> List<Member>? {
+  claim if result is some(members) {
+    every member in @frame.members {
+      not is_alive[member.strut] or has_strut(members, member.strut)
+    }
+  }
+
   living = @frame.members.filter(member => is_alive[member.strut])
   if living.size == @frame.members.size { return living }
   struts = living.map(member => member.strut)
@@ -140,6 +152,9 @@ type Bid { strut: Int, work: F64 }
 
 fn build(lattice: Lattice, budget: Int, bids: [Bid]) -> List<Member> fails Refusal {
   claim if succeeds { spends_exactly(result, budget) }
+  claim if succeeds {
+    every bid in bids { has_strut(result, bid.strut) }
+  }
 
   rising = bids.sorted_by(bid => bid.work)
   if not 0.0 < math.sum_of(rising, bid => bid.work) < F64.infinity() { fail :beyond_precision }
