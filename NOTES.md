@@ -13,3 +13,15 @@
 4. The tensions and compressions that I get balance my loads at every joint, and are those of the frame that I get.
 5. Material goes to the struts that work hardest, and idle ones disappear.
 6. Bad input gets a refusal that says what's wrong, and never a crash or a frame of nonsense.
+
+## Other rules that a user would notice
+- Growth starts with every strut equally thick. A strut's stiffness is its units over the square of its length, so the material's modulus is 1.
+- Each round shares the budget by effort times length, so a set of larger loads counts for more. Shares are rounded down, and the scraps go to larger shares.
+- A strut has also faded if it earns less than one unit, and its effort is below the average.
+- Faded struts are tried idlest first. Where only one of two mirror images can go, one does, so a symmetric lattice can grow a lopsided frame.
+- A faded strut is also kept if its force would take a long detour. A round's pruning may add no more work than twice what it removes, plus 0.01% of the frame's.
+- A faded strut that was kept is tried again once its effort has halved.
+- A frame has settled after ten rounds that prune nothing and gain no more than 0.001% in stiffness. Stiffness can dip in a round, through pruning or rounding.
+- With several loads, stiffness is the sum of the squared forces on the joints over the sum of force times distance moved. What a support takes directly is left out.
+- A load counts as supported if at most 1e-10 of it is left over at any joint. For loads that only stand together, that's of the largest.
+- Struts that cross don't meet unless they share a joint. Repeated struts, repeated supports and unused joints are accepted.
