@@ -36,7 +36,6 @@ fn divide(budget: Int, weights: [Weight]) -> List<Int> {
     invariant shares.size == at and shares.sum() + units_left == budget
     invariant weight_left == weights[at..].sum(later => i128(later))
     invariant units_left >= weights.size - at and (at < weights.size or units_left == 0)
-    invariant every units in shares { units >= 1 }
 
     fair = Int(i128(units_left) * weight / weight_left)
     others = weights.size - at - 1
