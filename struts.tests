@@ -56,6 +56,26 @@ test "other refusals say what's wrong" {
   expect grow(Lattice { ..bracket(), load_sets: [idle] }, 9) fails :nothing_to_carry
 }
 
+test "each refusal prints as a sentence, with its numbers in their places" {
+  cases: List<(Refusal, Text)> = [
+    (
+      :loose(Loose { load_sets: [0, 2], free_joints: [5] }),
+      "load sets [0, 2] can't be carried, and joints [5] move freely",
+    ),
+    (:nothing_to_carry, "no load strains any strut, so there's nothing to grow toward"),
+    (:budget_too_small(7), "the budget has to be at least 7, a unit for each strut"),
+    (:beyond_precision, "the lengths or loads are too extreme to solve accurately"),
+    (:flawed(:joint_not_finite(1)), "joint 1 isn't at a finite position"),
+    (:flawed(:strut_joint_missing(2)), "strut 2 ends at a joint that doesn't exist"),
+    (:flawed(:strut_without_length(3)), "strut 3 has both ends in the same place"),
+    (:flawed(:support_joint_missing(4)), "support 4 is at a joint that doesn't exist"),
+    (:flawed(:load_joint_missing(5, 6)), "load 6 of set 5 is at a joint that doesn't exist"),
+    (:flawed(:load_not_finite(7, 8)), "load 8 of set 7 isn't finite"),
+  ]
+
+  for (refusal, sentence) in cases { expect "{refusal}" == sentence }
+}
+
 test "the units of length and force don't change the frame" {
   var lattice = bracket()
   scale = each(1e-100, 1e100)
@@ -76,6 +96,31 @@ test "growth that's cut short says that it hasn't settled" {
   expect frame.history.size == max_rounds + 1 and not frame.is_settled()
 }
 
+test "growing in one call is the same as stepping until the frame first settles" {
+  (lattice, fade_below) = (cantilever(6, 3), each(0.0, 0.02, 0.5))
+  var growth = Growth(lattice, 100_000, fade_below)
+  while not growth.frame.is_settled() { growth.step() }
+  expect grow(lattice, 100_000, fade_below) == growth.frame
+}
+
+test "a strut fades below 2% of the average effort, unless it's told otherwise" {
+  // Two bars hang side by side, and the long one takes this fraction of their average force.
+  (fraction, by_default) = each((0.0199, 1), (0.0201, 2))
+  joints = [(0.0, 0.0), (0.0, 1.0), (0.0, 2.0 / fraction - 1.0)]
+  bars = sketch(joints, [(0, 1), (0, 2)], [1, 2], [load(0, 0.0, -1.0)])
+  expect grow(bars, 1_000_000, max_rounds: 1).members.size == by_default
+  expect grow(bars, 1_000_000, 0.0198, 1).members.size == 2
+  expect grow(bars, 1_000_000, 0.0202, 1).members.size == 1
+
+  var growth = Growth(bars, 1_000_000)
+  growth.step()
+  expect growth.frame.members.size == by_default
+}
+
+test "growth starts with every strut equally thick" {
+  expect shares(Growth(bracket(), 901).frame) == [(0, 400), (1, 501)]
+}
+
 test "any numbers at all give a refusal or a finite frame" (
   tip: Vector,
   wall: Vector,
@@ -90,7 +135,7 @@ test "any numbers at all give a refusal or a finite frame" (
   expect frame.history.all(stage => 0.0 < stage.stiffness < F64.infinity())
 }
 
-test "every round spends the budget, supports the loads and has the textbook's forces" (seed: u32) {
+test "every round spends the budget, supports the loads and agrees with the textbook" (seed: u32) {
   var rng = random.new(seed)
   lattice = random_gappy(edit rng)
   budget = lattice.struts.size + rng.below([1, 50, 10_000][rng.below(3)])
@@ -101,12 +146,15 @@ test "every round spends the budget, supports the loads and has the textbook's f
     return
   }
 
-  for _ in 0..6 {
-    growth.step()
+  for round in 0..=6 {
+    earlier = growth.frame.history
+    if round > 0 { growth.step() }
+    expect growth.frame.history[..earlier.size] == earlier
     members = growth.frame.members
     var units = lattice.struts.map(_ => 0)
     for member in members { units[member.strut] = member.units }
     expect units.sum() == budget and growth.frame.history.last()?.member_count == members.size
+    expect (last_stiffness(growth.frame) / model.stiffness(lattice, units)).is_near(1.0, 1e-6)
 
     now = Balanceable(lattice, units.map(share => share > 0))
     for set, loads in lattice.load_sets {

@@ -34,3 +34,10 @@ test "a frame has settled after ten rounds with no gain and no pruning" {
   frame.history.push(each(Stage { ..stage, stiffness: 1.001 }, Stage { ..stage, member_count: 4 }))
   expect not frame.is_settled()
 }
+
+test "a gain of 0.001% in ten rounds counts as none, and so does a dip" {
+  (latest, is_settled) = each((0.9, true), (1.000_009_9, true), (1.000_010_1, false))
+  var history = List.filled(1, Stage { stiffness: 1.0, member_count: 5 })
+  history.grow_by(10, Stage { stiffness: latest, member_count: 5 })
+  expect Frame { members: [], history }.is_settled() == is_settled
+}

@@ -33,12 +33,33 @@ fn stretch_vector(lattice: Lattice, strut: Int) -> List<F64> {
   load_vector(lattice, [Load { joint: to, force }, Load { joint: from, force: -force }])
 }
 
+fn spring_rates(lattice: Lattice, units: [Int]) -> List<F64> {
+  List.filled_by(units.size, at => F64(units[at]) / length(lattice, at).powi(2))
+}
+
+pub fn tensions(lattice: Lattice, units: [Int], loads: [Load]) -> List<F64> {
+  (rates, moves) = (spring_rates(lattice, units), displacements(lattice, units, loads))
+  List.filled_by(units.size, at => rates[at] * math.dot(stretch_vector(lattice, at), moves))
+}
+
+// The sum of the squared forces over the sum of force times distance moved.
+pub fn stiffness(lattice: Lattice, units: [Int]) -> F64 {
+  var squares = 0.0, work = 0.0
+  for loads in lattice.load_sets {
+    forces = load_vector(lattice, loads)
+    squares += math.dot(forces, forces)
+    work += math.dot(forces, displacements(lattice, units, loads))
+  }
+
+  squares / work
+}
+
 // The direct stiffness method, by Gauss-Jordan elimination. It takes the largest pivot each time,
 // and leaves a coordinate still if it has no stiffness left.
-pub fn tensions(lattice: Lattice, units: [Int], loads: [Load]) -> List<F64> {
+fn displacements(lattice: Lattice, units: [Int], loads: [Load]) -> List<F64> {
   var forces = load_vector(lattice, loads)
   size = forces.size
-  rates = List.filled_by(units.size, at => F64(units[at]) / length(lattice, at).powi(2))
+  rates = spring_rates(lattice, units)
   var matrix = List.filled(size, List.filled(size, 0.0)), pivots = List<Int>()
   for strut, rate in rates {
     stretch = stretch_vector(lattice, strut)
@@ -60,8 +81,7 @@ pub fn tensions(lattice: Lattice, units: [Int], loads: [Load]) -> List<F64> {
     }
   }
 
-  moves = List.filled_by(size, at => if pivots.has(at) { forces[at] / matrix[at][at] } else { 0.0 })
-  List.filled_by(units.size, at => rates[at] * math.dot(stretch_vector(lattice, at), moves))
+  List.filled_by(size, at => if pivots.has(at) { forces[at] / matrix[at][at] } else { 0.0 })
 }
 
 // The loads that some struts can balance, as an orthonormal basis.
