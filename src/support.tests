@@ -102,3 +102,28 @@ test "a strut is kept if the caller rejects the frame without it" {
   skeleton.prune([0, 1], is_alive => is_alive[0])
   expect skeleton.is_alive == [true, false, true, true]
 }
+
+test "a load is supported if at most 1e-10 of it is left over" {
+  bar = sketch([(0.0, 0.0), (1.0, 0.0)], [(0, 1)], [0], [load(1, 1.0, 0.9e-10)])
+  expect Skeleton(bar).is_alive == [true]
+  expect Skeleton(Lattice { ..bar, load_sets: [[load(1, 1.0, 1.1e-10)]] }) fails Loose {
+    load_sets: [0],
+    free_joints: [1],
+  }
+}
+
+test "a line that sags by a millionth carries a load, and a straighter one names its joint" {
+  line =
+    sketch([(-1.0, 0.0), (0.0, -1e-6), (1.0, 0.0)], [(0, 1), (1, 2)], [0, 2], [load(1, 0.0, -1.0)])
+  expect Skeleton(line).is_alive == [true, true]
+
+  var straighter = line
+  straighter.joints[1].y = each(-1e-7, -1e-8, -1e-12, 0.0)
+  expect Skeleton(straighter) fails Loose { load_sets: [0], free_joints: [1] }
+}
+
+test "a joint next to a lever's pivot is free, though it hardly moves" {
+  joints = [(0.0, 0.0), (1e-4, 1e-4), (1.0, 0.0)]
+  lever = sketch(joints, [(0, 1), (0, 2), (1, 2)], [0], [load(2, 0.0, -1.0)])
+  expect Skeleton(lever) fails Loose { load_sets: [0], free_joints: [1, 2] }
+}
