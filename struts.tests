@@ -90,6 +90,12 @@ test "sizes that floats can't work with are refused" {
   expect grow(bar, 10) fails :beyond_precision
 }
 
+test "a load so small that its tensions would round badly is refused" {
+  var lattice = bracket()
+  lattice.load_sets.push([load(2, 0.0, each(5e-324, 1e-320))])
+  expect grow(lattice, 1000) fails :beyond_precision
+}
+
 test "growth that's cut short says that it hasn't settled" {
   max_rounds = each(0, 3)
   frame = grow(cantilever(4, 3), 10_000, max_rounds: max_rounds)

@@ -1,5 +1,5 @@
 // What the user gets back: the surviving members, their forces and the history of the stiffness.
-import ./lattice { Lattice }
+import ./lattice { Lattice, Vector }
 import ./springs { Springs }
 
 // A strut that has survived. `strut` is its position in the lattice's list, and `units` is its
@@ -43,10 +43,8 @@ pub fn solve_members(lattice: Lattice, struts: [Int], units: [Int]) -> List<Memb
   var all_units = List.filled(lattice.struts.size, 0)
   for at, strut in struts { all_units[strut] = units[at] }
   springs = Springs.of_material(lattice, all_units)
-  var solutions = List<List<F64>>()
-  for loads in lattice.load_sets { solutions.push(try springs.tensions(loads)) }
-
-  List.filled_by(struts.size, at => {
+  solutions = lattice.load_sets.map(loads => springs.tensions(loads))
+  members = List.filled_by(struts.size, at => {
     strut = struts[at]
     Member {
       strut,
@@ -57,6 +55,43 @@ pub fn solve_members(lattice: Lattice, struts: [Int], units: [Int]) -> List<Memb
       tensions: solutions.map(tensions => tensions[strut]),
     }
   })
+
+  if not are_balanced(lattice, members) { return none }
+  members
+}
+
+// The force that may be left over at a joint, as a fraction of its set's largest load.
+const allowed_imbalance = 1e-6
+
+// Adds up the forces on each joint afresh, from the very numbers that the user will get. It's false
+// if any of them is a NaN.
+pub fn are_balanced(lattice: Lattice, members: [Member]) -> Bool {
+  freedoms = lattice.freedoms()
+  directions = members.map(member => lattice.direction(member.strut))
+  for set, loads in lattice.load_sets {
+    sizes = loads.map(load => (load.force * freedoms[load.joint]).max_abs_component())
+    largest = sizes.max() else 0.0
+    if largest == 0.0 {
+      if members.any(member => member.tensions[set] != 0.0) { return false }
+      continue
+    }
+
+    // Each force is divided first, since very large or small ones wouldn't add up accurately.
+    var forces = List.filled(lattice.joints.size, Vector.zero())
+    for load in loads {
+      forces[load.joint] += load.force * freedoms[load.joint] / largest
+    }
+
+    for at, member in members {
+      pull = directions[at] * (member.tensions[set] / largest)
+      forces[member.from] += pull * freedoms[member.from]
+      forces[member.to] -= pull * freedoms[member.to]
+    }
+
+    if not forces.all(force => force.length() <= allowed_imbalance) { return false }
+  }
+
+  true
 }
 
 // Returns none if the stiffness doesn't fit in a float.

@@ -12,9 +12,9 @@ import ./lattice { Lattice, Load, Vector }
 // has to be well above a float's rounding, and well below the softest way in which a frame bends.
 const tether = 1e-9
 
-// These are forces left over at a joint, as fractions of the largest load.
+// The force that may be left over at a joint, as a fraction of the largest load, before the
+// tensions are corrected again.
 const wanted_imbalance = 1e-11
-const allowed_imbalance = 1e-6
 
 const max_corrections = 6
 
@@ -115,8 +115,9 @@ pub fn Springs.free_joints(self) -> List<Bool> {
   is_free
 }
 
-// Returns each strut's tension under loads that act together, or none if they can't be balanced.
-pub fn Springs.tensions(self, loads: [Load]) -> List<F64>? {
+// Returns each strut's tension under loads that act together. If the struts can't balance them,
+// that's only an attempt, so the caller has to check it.
+pub fn Springs.tensions(self, loads: [Load]) -> List<F64> {
   var tensions = List.filled(@strut_count, 0.0), unbalanced = @relative_forces(loads)
   for _ in 0..max_corrections {
     // Even a rounding error sends a loose joint a long way on its tether, which would drown the
@@ -134,7 +135,6 @@ pub fn Springs.tensions(self, loads: [Load]) -> List<F64>? {
     if are_within(unbalanced, wanted_imbalance) { break }
   }
 
-  if not are_within(unbalanced, allowed_imbalance) { return none }
   largest = @largest_force(loads)
   tensions.map(tension => tension * largest)
 }

@@ -3,7 +3,7 @@ import ./model
 import ./samples { are_near, bracket, cantilever, load, random_rigid, sketch }
 
 fn solved(lattice: Lattice, units: [Int]) -> List<F64> {
-  Springs.of_material(lattice, units).tensions(lattice.load_sets[0]) else panic("unbalanced")
+  Springs.of_material(lattice, units).tensions(lattice.load_sets[0])
 }
 
 test "a bracket's forces are set by its shape, whatever it's made of" {
@@ -15,10 +15,6 @@ test "struts in a line share a load by their stiffness, though their joint is lo
   expect are_near(solved(line, [1, 1]), [4.0, -1.0])
   expect are_near(solved(line, [1, 4]), [2.5, -2.5])
   expect are_near(solved(line, [0, 4]), [0.0, -5.0])
-}
-
-test "a load that the struts can't balance has no answer" {
-  expect Springs.of_material(bracket(), [0, 1]).tensions(bracket().load_sets[0]) is none
 }
 
 test "a load on a pin strains nothing" {
