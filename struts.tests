@@ -42,6 +42,26 @@ test "a see-saw grows, though it could tip" {
   expect shares(grow(see_saw(), 100)).map(share => share.0) == [0, 1, 2]
 }
 
+test "a heavy see-saw doesn't hide the struts that a very light one needs" {
+  var lattice = see_saw()
+  for weight in [each(1e-3, 1e-7, 1e-12, 1e-100), 1e-200] {
+    pivot = lattice.joints.size
+    lattice.joints += see_saw().joints
+    lattice.struts += see_saw().struts
+      .map(strut => Strut { from: pivot + strut.from, to: pivot + strut.to })
+    lattice.supports.push(Support { joint: pivot })
+    lattice.load_sets[0] += [load(pivot + 1, 0.0, -weight), load(pivot + 2, 0.0, -weight)]
+  }
+
+  expect grow(lattice, 1000).members.size == 9
+}
+
+test "a see-saw that's trimmed by a tiny weight isn't called loose" {
+  var lattice = see_saw()
+  lattice.load_sets[0] = [load(1, 0.0, -1.0), load(2, 0.0, -1.0 + 1e-8), load(2, 0.0, -1e-8)]
+  expect grow(lattice, 100).members.size == 3
+}
+
 test "a loose lattice is refused with its free joints, whatever the budget" {
   var lattice = bracket()
   lattice.supports[1].hold = :rolls_along_x

@@ -154,7 +154,8 @@ fn Springs.relative_forces(self, loads: [Load]) -> List<Vector> {
   forces
 }
 
-fn Springs.largest_force(self, loads: [Load]) -> F64 {
+// The largest part of any load along an axis that its joint is free to move on.
+pub fn Springs.largest_force(self, loads: [Load]) -> F64 {
   loads.map(load => (load.force * @joints[load.joint].freedom).max_abs_component()).max() else 0.0
 }
 

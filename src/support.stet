@@ -85,9 +85,27 @@ fn find_demands(lattice: Lattice, shape: Springs) -> List<Demand> {
     }
 
     if not balancing.is_empty() { demands.push(Demand { load_set, loads: balancing }) }
+    for group in slight_groups(shape, balancing) { demands.push(Demand { load_set, loads: group }) }
   }
 
   demands
+}
+
+// A load is slight if it's less than this fraction of the largest that it stands with.
+const slight = 1e-6
+
+// Support is judged against the largest load, which could hide the loss of slight ones. So wherever
+// the slightest few stand by themselves, they have to go on doing so.
+fn slight_groups(shape: Springs, loads: [Load]) -> List<List<Load>> {
+  limit = slight * shape.largest_force(loads)
+  slight_loads = loads.filter(load => shape.largest_force([load]) < limit)
+  rising = slight_loads.sorted_by(load => shape.largest_force([load]))
+  var groups = List<List<Load>>()
+  for count in 2..=rising.size {
+    if shape.yielding_joint(rising[..count]) is none { groups.push(copy rising[..count]) }
+  }
+
+  groups
 }
 
 fn find_looseness(shape: Springs, demands: [Demand]) -> Loose {
