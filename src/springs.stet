@@ -3,7 +3,6 @@
 // A frame that carries its loads can still be loose in ways that no load tries, and then its
 // equations have no single answer. So each joint is tied to the ground by a tether, a spring far
 // too weak to matter beside a strut. Whatever the struts can't carry ends up on the tethers.
-import graph { Graph }
 import random
 import ./band { Entry, Factor }
 import ./lattice { Lattice, Load, Vector }
@@ -75,22 +74,40 @@ fn Joint.entries(self, pull: Vector) -> List<Entry> {
 
 // Orders the joints so that neighbors are close together, however the user numbered them. Each
 // connected piece is swept breadth first, from one of its far ends.
-fn banded_order(joint_count: Size, springs: [Spring]) -> List<u32> {
+fn banded_order(joint_count: Size, springs: [Spring]) -> List<Int> {
   var neighbors = List.filled(joint_count, List<Int>())
   for spring in springs {
     neighbors[spring.from].push(spring.to)
     neighbors[spring.to].push(spring.from)
   }
 
-  links = Graph.of_lists(neighbors)
   var is_seen = List.filled(joint_count, false), is_placed = List.filled(joint_count, false)
-  var order = List<u32>()
+  var order = List<Int>()
   for joint in 0..joint_count {
-    far_end = links.mark_reached(edit is_seen, [joint], (_, _) => true).last() else continue
-    order.append(links.mark_reached(edit is_placed, [Int(far_end)], (_, _) => true))
+    far_end = sweep(neighbors, edit is_seen, joint).last() else continue
+    order.append(sweep(neighbors, edit is_placed, far_end))
   }
 
   order
+}
+
+// Marks the joints that `start` leads to through unmarked ones, and returns them breadth first. The
+// graph package does this too, but isn't proved never to panic.
+fn sweep(neighbors: [List<Int>], edit is_marked: [Bool], start: Int) -> List<Int> {
+  if is_marked[start] { return [] }
+  is_marked[start] = true
+  var reached: List<Int> = [start], done = 0
+  while done < reached.size {
+    for next in neighbors[reached[done]] {
+      if is_marked[next] { continue }
+      is_marked[next] = true
+      reached.push(next)
+    }
+
+    done += 1
+  }
+
+  reached
 }
 
 // Returns the joint that gives way most under loads that act together, or none if they're carried.
