@@ -3,6 +3,9 @@
 
 pub module
 
+must not panic
+must terminate
+
 import ./src/frame as frames
 import ./src/growth as growing
 import ./src/lattice as lattices

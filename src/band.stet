@@ -13,23 +13,38 @@ const negligible = 1e-40
 
 // Each row starts at the diagonal, and leaves off its trailing zeros.
 pub type Factor { rows: List<List<F64>> }
+  claim every at, row in @rows { 1 <= row.size <= @rows.size - at }
+
+pub spec fn Factor.column_count(self) -> Int { @rows.size }
 
 // The entries should be scaled to about 1 at most, and `damping` is d.
 pub fn Factor.new(column_count: Size, rows: [List<Entry>], damping: F64) -> Factor {
-  var factor = Factor { rows: List.filled(column_count, List.filled(1, damping)) }
+  proved require every row in rows {
+    every entry in row { entry.column < column_count }
+  }
+
+  claim result.column_count() == column_count
+
+  var triangle = List.filled(column_count, List.filled(1, damping))
   var scratch = List.filled(column_count, 0.0), end = 0
 
   // Taking the rows from left to right keeps the work on each inside the band.
   starts = rows.map(row => row.min_by(entry => entry.column)?.column else column_count)
   for at in List.filled_by(rows.size, at => at).sorted_by(at => starts[at]) {
+    invariant triangle.size == column_count and ends_by(triangle, end) and end <= column_count
+
     for entry in rows[at] {
+      invariant ends_by(triangle, end) and end <= column_count
+
       scratch[entry.column] += entry.value
       end = max(end, entry.column + 1)
     }
 
     for column in starts[at]..end {
+      invariant triangle.size == column_count and ends_by(triangle, end)
+
       if scratch[column].abs() > negligible {
-        edit row = factor.rows[column]
+        edit row = triangle[column]
         row.grow_to(end - column, 0.0)
         rotate(edit row, edit scratch[column..end])
       }
@@ -38,7 +53,12 @@ pub fn Factor.new(column_count: Size, rows: [List<Entry>], damping: F64) -> Fact
     }
   }
 
-  factor
+  Factor { rows: triangle }
+}
+
+// Each row has its diagonal, and nothing else from column `end` on.
+spec fn ends_by(triangle: [List<F64>], end: Int) -> Bool {
+  every at, row in triangle { 1 <= row.size <= max(1, end - at) }
 }
 
 // Turns two rows together so that the first entry of `incoming` moves into `kept`.
@@ -55,6 +75,9 @@ simd fn rotate(edit kept: [F64], edit incoming: [F64]) {
 }
 
 pub simd fn Factor.solve(self, take b: List<F64>) -> List<F64> {
+  proved require b.size == @column_count()
+  claim result.size == @column_count()
+
   var x = b
   for at, row in @rows {
     if x[at] == 0.0 { continue }

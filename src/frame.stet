@@ -6,6 +6,14 @@ import ./springs { Springs }
 // volume. It has a tension for each load set, which is negative for compression.
 pub data Member { strut: Int, from: Int, to: Int, length: F64, units: Int, tensions: List<F64> }
 
+// The member runs between its strut's own joints, and has a tension for each load set.
+internal spec fn Member.is_of(self, lattice: Lattice) -> Bool {
+  0 <= @strut < lattice.struts.size
+    and @from == lattice.struts[@strut].from
+    and @to == lattice.struts[@strut].to
+    and @tensions.size == lattice.load_sets.size
+}
+
 // The area of the member's cross section.
 pub fn Member.thickness(self) -> F64 { F64(@units) / @length }
 
@@ -35,15 +43,25 @@ pub fn Frame.is_settled(self) -> Bool {
 // if floats aren't enough to balance the loads.
 pub fn solve_members(lattice: Lattice, struts: [Int], units: [Int]) -> List<Member>? {
   require struts.size == units.size
+  proved require lattice.has_its_joints(),
+    every strut in struts { 0 <= strut < lattice.struts.size }
 
   claim if result is some(members) {
     members.map(member => member.strut) == struts and members.map(member => member.units) == units
+  }
+
+  claim if result is some(members) {
+    every member in members { member.is_of(lattice) }
   }
 
   var all_units = List.filled(lattice.struts.size, 0)
   for at, strut in struts { all_units[strut] = units[at] }
   springs = Springs.of_material(lattice, all_units)
   solutions = lattice.load_sets.map(loads => springs.tensions(loads))
+
+  // `stet prove` finds this by itself, but the quicker check in `stet add` doesn't.
+  prove every tensions in solutions { tensions.size == lattice.struts.size }
+
   members = List.filled_by(struts.size, at => {
     strut = struts[at]
     Member {
@@ -66,6 +84,8 @@ const allowed_imbalance = 1e-6
 // Adds up the forces on each joint afresh, from the very numbers that the user will get. It's false
 // if any of them is a NaN.
 pub fn are_balanced(lattice: Lattice, members: [Member]) -> Bool {
+  proved require lattice.has_its_joints(), every member in members { member.is_of(lattice) }
+
   freedoms = lattice.freedoms()
   directions = members.map(member => lattice.direction(member.strut))
   for set, loads in lattice.load_sets {
@@ -96,6 +116,8 @@ pub fn are_balanced(lattice: Lattice, members: [Member]) -> Bool {
 
 // Returns none if the stiffness doesn't fit in a float.
 pub fn measure(lattice: Lattice, members: [Member]) -> Stage? {
+  proved require lattice.has_its_joints()
+
   force = norm(lattice.load_sets.map(loads => {
     norm(lattice.net_forces(loads).map(net => net.x.hypot(net.y)))
   }))

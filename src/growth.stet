@@ -44,6 +44,7 @@ pub type Growth {
   faded_at: Map<Int, F64> = Map(),
 }
   claim spends_exactly(@frame.members, @budget)
+  claim every member in @frame.members { member.is_of(@skeleton.lattice) }
   // The frame has every strut that the loads were found to be supported by.
   claim every strut, alive in @skeleton.is_alive { not alive or has_strut(@frame.members, strut) }
 
@@ -77,6 +78,8 @@ pub fn Growth.new(
 }
 
 fn has_work(lattice: Lattice) -> Bool {
+  proved require lattice.has_its_joints()
+
   not lattice.struts.is_empty() and lattice.load_sets.any(loads => {
     lattice.net_forces(loads).any(force => force.max_abs_component() > 0.0)
   })
@@ -109,6 +112,8 @@ fn work_of(member: Member) -> F64 { member.effort() * member.length }
 // Returns the members that have faded, idlest first, so that where a load needs one of several, the
 // best of them is kept.
 fn Growth.faded_members(self) -> List<Member> {
+  claim every member in result { member.is_of(@skeleton.lattice) }
+
   members = @frame.members
   average_effort = math.sum_of(members, member => member.effort()) / F64(members.size)
   work_per_unit = math.sum_of(members, work_of) / F64(@budget)
@@ -127,6 +132,8 @@ fn Growth.faded_members(self) -> List<Member> {
 // A thin strut that braces a slight kink in a thick one may be all that saves the frame from huge
 // forces elsewhere. The loads would still be supported without it, but barely.
 fn Growth.has_short_detours(self, is_alive: [Bool]) -> Bool {
+  require is_alive.size == @skeleton.is_alive.size
+
   survivors = @survivors(is_alive) else return false
   removed_work = math.sum_of(@frame.members.filter(member => not is_alive[member.strut]), work_of)
   limit = math.sum_of(@frame.members, work_of) * (1.0 + detour_slack) + detour_ratio * removed_work
@@ -135,6 +142,12 @@ fn Growth.has_short_detours(self, is_alive: [Bool]) -> Bool {
 
 // Returns the living members, with their present units and the forces that they'd carry alone.
 fn Growth.survivors(self, is_alive: [Bool]) -> List<Member>? {
+  require is_alive.size == @skeleton.is_alive.size
+  claim if result is some(members) {
+    members.size <= @frame.members.size
+      and every member in members { member.is_of(@skeleton.lattice) }
+  }
+
   claim if result is some(members) {
     every member in @frame.members {
       not is_alive[member.strut] or has_strut(members, member.strut)
@@ -151,6 +164,12 @@ fn Growth.survivors(self, is_alive: [Bool]) -> List<Member>? {
 type Bid { strut: Int, work: F64 }
 
 fn build(lattice: Lattice, budget: Int, bids: [Bid]) -> List<Member> fails Refusal {
+  proved require lattice.has_its_joints(), bids.size <= budget
+  proved require every bid in bids { 0 <= bid.strut < lattice.struts.size }
+  claim if succeeds {
+    every member in result { member.is_of(lattice) }
+  }
+
   claim if succeeds { spends_exactly(result, budget) }
   claim if succeeds {
     every bid in bids { has_strut(result, bid.strut) }
@@ -158,7 +177,7 @@ fn build(lattice: Lattice, budget: Int, bids: [Bid]) -> List<Member> fails Refus
 
   rising = bids.sorted_by(bid => bid.work)
   if not 0.0 < math.sum_of(rising, bid => bid.work) < F64.infinity() { fail :beyond_precision }
-  units = material.share_out(budget, rising.map(bid => bid.work))
+  units = material.share_out(budget, rising.map(bid => bid.work)) else fail :beyond_precision
   members = solve_members(lattice, rising.map(bid => bid.strut), units) else fail :beyond_precision
   members.sorted_by(member => member.strut)
 }

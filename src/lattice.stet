@@ -46,7 +46,22 @@ pub Flaw is Shown {
   }
 }
 
+// Every joint that a strut, a support or a load names exists.
+internal spec fn Lattice.has_its_joints(self) -> Bool {
+  (every strut in @struts {
+    0 <= strut.from < @joints.size and 0 <= strut.to < @joints.size
+  })
+    and (every support in @supports { 0 <= support.joint < @joints.size })
+    and every loads in @load_sets { are_on_joints(loads, @joints.size) }
+}
+
+internal spec fn are_on_joints(loads: [Load], joint_count: Int) -> Bool {
+  every load in loads { 0 <= load.joint < joint_count }
+}
+
 internal fn Lattice.first_flaw(self) -> Flaw? {
+  claim if result is none { @has_its_joints() }
+
   for at, joint in @joints {
     if not joint.is_finite() { return :joint_not_finite(at) }
   }
@@ -73,22 +88,31 @@ internal fn Lattice.first_flaw(self) -> Flaw? {
 fn Lattice.has_joint(self, joint: Int) -> Bool { 0 <= joint < @joints.size }
 
 internal fn Lattice.length(self, strut: Int) -> F64 {
+  proved require @has_its_joints(), 0 <= strut < @struts.size
+
   span = @span(strut)
   span.x.hypot(span.y)
 }
 
 // The unit vector that points from a strut's first joint to its second.
 internal fn Lattice.direction(self, strut: Int) -> Vector {
+  proved require @has_its_joints(), 0 <= strut < @struts.size
+
   length = @length(strut)
   @span(strut).map(part => part / length)
 }
 
 fn Lattice.span(self, strut: Int) -> Vector {
+  proved require @has_its_joints(), 0 <= strut < @struts.size
+
   @joints[@struts[strut].to] - @joints[@struts[strut].from]
 }
 
 // For each joint, 1 along an axis that it may move on, and 0 along one that a support holds.
 internal fn Lattice.freedoms(self) -> List<Vector> {
+  proved require @has_its_joints()
+  claim result.size == @joints.size
+
   var freedoms = List.filled(@joints.size, Vector { x: 1.0, y: 1.0 })
   for support in @supports {
     if support.hold.holds_x { freedoms[support.joint].x = 0.0 }
@@ -100,6 +124,8 @@ internal fn Lattice.freedoms(self) -> List<Vector> {
 
 // The total of the loads on each joint, leaving out what a support takes directly.
 internal fn Lattice.net_forces(self, loads: [Load]) -> List<Vector> {
+  proved require @has_its_joints(), are_on_joints(loads, @joints.size)
+
   freedoms = @freedoms()
   var forces = List.filled(@joints.size, Vector.zero())
   for load in loads { forces[load.joint] += load.force * freedoms[load.joint] }
@@ -110,19 +136,28 @@ internal fn Lattice.net_forces(self, loads: [Load]) -> List<Vector> {
 // number `y * columns + x`. Struts join the joints that are at most `reach` apart along each axis,
 // unless they would pass through another joint.
 pub fn Lattice.grid(columns: Size, rows: Size, reach: Size = 2) -> Lattice {
-  var grid = Lattice { joints: [], struts: [] }
+  var joints = List<Vector>(), struts = List<Strut>()
+  for y in 0..rows {
+    invariant joints.size == y * columns
+
+    for x in 0..columns {
+      invariant joints.size == y * columns + x
+
+      joints.push(Vector { x: F64(x), y: F64(y) })
+    }
+  }
+
   for y in 0..rows {
     for x in 0..columns {
-      from = grid.joints.size
-      grid.joints.push(Vector { x: F64(x), y: F64(y) })
+      from = y * columns + x
       for to_y in y..min(y + reach + 1, rows) {
         for to_x in max(x - reach, 0)..min(x + reach + 1, columns) {
           to = to_y * columns + to_x
-          if to > from and (to_x - x).gcd(to_y - y) == 1 { grid.struts.push(Strut { from, to }) }
+          if to > from and (to_x - x).gcd(to_y - y) == 1 { struts.push(Strut { from, to }) }
         }
       }
     }
   }
 
-  grid
+  Lattice { joints, struts }
 }

@@ -9,19 +9,23 @@ type Weight = Int where 1 <= it <= full_weight
 // Divides the budget in proportion to `work`, giving each at least one unit. Shares are rounded
 // down, and the scraps pass on to later ones. So with the work in rising order, a strut that's
 // slowly withering does lose a unit, where rounding to the nearest would keep it alive for good.
-pub fn share_out(budget: Int, work: [F64]) -> List<Int> {
-  require 1 <= work.size <= budget
+// Returns none if there's no work to go by, or it isn't finite.
+pub fn share_out(budget: Int, work: [F64]) -> List<Int>? {
+  require work.size <= budget
 
-  claim result.size == work.size and result.sum() == budget
-  claim every units in result { units >= 1 }
+  claim if result is some(shares) { shares.size == work.size and shares.sum() == budget }
+  claim if result is some(shares) {
+    every units in shares { units >= 1 }
+  }
 
-  most = work.max() else panic("there's at least one strut")
-  divide(budget, work.map(part => weight_of(part / most)))
+  most = try work.max()
+  var weights = List<Weight>()
+  for part in work { weights.push(try weight_of(part / most)) }
+  divide(budget, weights)
 }
 
-fn weight_of(fraction: F64) -> Weight {
-  weight = (fraction * F64(full_weight)).round().to_int(0, full_weight)
-    else panic("work is finite, and some strut does some")
+fn weight_of(fraction: F64) -> Weight? {
+  weight = try (fraction * F64(full_weight)).round().to_int(0, full_weight)
   max(weight, 1)
 }
 

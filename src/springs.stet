@@ -5,7 +5,7 @@
 // too weak to matter beside a strut. Whatever the struts can't carry ends up on the tethers.
 import random
 import ./band { Entry, Factor }
-import ./lattice { Lattice, Load, Vector }
+import ./lattice { Lattice, Load, Vector, are_on_joints }
 
 // The square root of a tether's stiffness, as a fraction of that of its joint's stiffest strut. It
 // has to be well above a float's rounding, and well below the softest way in which a frame bends.
@@ -31,21 +31,50 @@ type Joint { column: Size, freedom: Vector, scale: F64 }
 // `root` is the square root of the spring's stiffness.
 type Spring { strut: Size, from: Int, to: Int, direction: Vector, root: F64 }
 
-pub type Springs { joints: List<Joint>, springs: List<Spring>, strut_count: Size, factor: Factor }
+pub type Springs {
+  joints: List<Joint>,
+  springs: List<Spring>,
+  pub readonly strut_count: Size,
+  factor: Factor,
+}
+  claim @factor.column_count() == 2 * @joints.size
+  claim every joint in @joints { joint.column + 1 < 2 * @joints.size }
+  claim are_between_joints(@springs, @joints.size)
+  claim every spring in @springs { spring.strut < @strut_count }
+
+spec fn are_between_joints(springs: [Spring], joint_count: Int) -> Bool {
+  every spring in springs {
+    0 <= spring.from < joint_count and 0 <= spring.to < joint_count
+  }
+}
+
+pub spec fn Springs.joint_count(self) -> Int { @joints.size }
 
 // A strut's units are its volume, so its stiffness is its units over the square of its length.
 pub fn Springs.of_material(lattice: Lattice, units: [Int]) -> Springs {
+  proved require lattice.has_its_joints(), units.size == lattice.struts.size
+  claim result.joint_count() == lattice.joints.size and result.strut_count == units.size
+
   assemble(lattice, List.filled_by(units.size, at => F64(units[at]).sqrt() / lattice.length(at)))
 }
 
 // Gives each living strut the same stiffness, for questions that are only about the frame's shape.
 pub fn Springs.of_shape(lattice: Lattice, is_alive: [Bool]) -> Springs {
+  proved require lattice.has_its_joints(), is_alive.size == lattice.struts.size
+  claim result.joint_count() == lattice.joints.size
+
   assemble(lattice, is_alive.map(alive => if alive { 1.0 } else { 0.0 }))
 }
 
 fn assemble(lattice: Lattice, roots: [F64]) -> Springs {
+  proved require lattice.has_its_joints(), roots.size == lattice.struts.size
+  claim result.joint_count() == lattice.joints.size and result.strut_count == roots.size
+
   var springs = List<Spring>(), stiffest = List.filled(lattice.joints.size, 0.0)
   for strut, root in roots {
+    invariant are_between_joints(springs, lattice.joints.size)
+    invariant every spring in springs { spring.strut < roots.size }
+
     if root == 0.0 { continue }
     (from, to) = (lattice.struts[strut].from, lattice.struts[strut].to)
     springs.push(Spring { strut, from, to, direction: lattice.direction(strut), root })
@@ -54,6 +83,8 @@ fn assemble(lattice: Lattice, roots: [F64]) -> Springs {
 
   var joints = lattice.freedoms().map(freedom => Joint { column: 0, freedom, scale: 1.0 })
   for place, joint in banded_order(joints.size, springs) {
+    invariant every placed in joints { placed.column + 1 < 2 * joints.size }
+
     joints[joint].column = 2 * place
     if stiffest[joint] > 0.0 { joints[joint].scale = stiffest[joint] }
   }
@@ -68,6 +99,9 @@ fn assemble(lattice: Lattice, roots: [F64]) -> Springs {
 }
 
 fn Joint.entries(self, pull: Vector) -> List<Entry> {
+  proved require @column + 1 < 1 << 56
+  claim every entry in result { entry.column <= @column + 1 }
+
   scaled = pull * @freedom / @scale
   [Entry { column: @column, value: scaled.x }, Entry { column: @column + 1, value: scaled.y }]
 }
@@ -75,8 +109,13 @@ fn Joint.entries(self, pull: Vector) -> List<Entry> {
 // Orders the joints so that neighbors are close together, however the user numbered them. Each
 // connected piece is swept breadth first, from one of its far ends.
 fn banded_order(joint_count: Size, springs: [Spring]) -> List<Int> {
+  proved require are_between_joints(springs, joint_count)
+  claim result.size <= joint_count and are_joints(result, joint_count)
+
   var neighbors = List.filled(joint_count, List<Int>())
   for spring in springs {
+    invariant every list in neighbors { are_joints(list, joint_count) }
+
     neighbors[spring.from].push(spring.to)
     neighbors[spring.to].push(spring.from)
   }
@@ -84,6 +123,8 @@ fn banded_order(joint_count: Size, springs: [Spring]) -> List<Int> {
   var is_seen = List.filled(joint_count, false), is_placed = List.filled(joint_count, false)
   var order = List<Int>()
   for joint in 0..joint_count {
+    invariant order.size + unmarked(is_placed) == joint_count and are_joints(order, joint_count)
+
     far_end = sweep(neighbors, edit is_seen, joint).last() else continue
     order.append(sweep(neighbors, edit is_placed, far_end))
   }
@@ -94,24 +135,43 @@ fn banded_order(joint_count: Size, springs: [Spring]) -> List<Int> {
 // Marks the joints that `start` leads to through unmarked ones, and returns them breadth first. The
 // graph package does this too, but isn't proved never to panic.
 fn sweep(neighbors: [List<Int>], edit is_marked: [Bool], start: Int) -> List<Int> {
+  proved require neighbors.size == is_marked.size, 0 <= start < is_marked.size
+  proved require every list in neighbors { are_joints(list, is_marked.size) }
+  claim are_joints(result, is_marked.size)
+  claim result.size + unmarked(is_marked) == unmarked(old is_marked)
+
   if is_marked[start] { return [] }
   is_marked[start] = true
-  var reached: List<Int> = [start], done = 0
-  while done < reached.size {
-    for next in neighbors[reached[done]] {
+  var reached: List<Int> = [start]
+  for done in 0..neighbors.size {
+    invariant are_joints(reached, is_marked.size)
+    invariant reached.size + unmarked(is_marked) == unmarked(old is_marked)
+
+    joint = reached.get(done) else break
+    for next in neighbors[joint] {
+      invariant are_joints(reached, is_marked.size)
+      invariant reached.size + unmarked(is_marked) == unmarked(old is_marked)
+
       if is_marked[next] { continue }
       is_marked[next] = true
       reached.push(next)
     }
-
-    done += 1
   }
 
   reached
 }
 
+spec fn are_joints(numbers: [Int], joint_count: Int) -> Bool {
+  every number in numbers { 0 <= number < joint_count }
+}
+
+spec fn unmarked(is_marked: [Bool]) -> Int { is_marked.count(marked => not marked) }
+
 // Returns the joint that gives way most under loads that act together, or none if they're carried.
 pub fn Springs.yielding_joint(self, loads: [Load]) -> Int? {
+  proved require are_on_joints(loads, @joint_count())
+  claim if result is some(joint) { 0 <= joint < @joint_count() }
+
   forces = @uncarried(@relative_forces(loads))
   if are_within(forces, carried_tolerance) { return none }
   forces.find_max_by(force => force.length())
@@ -121,6 +181,8 @@ pub fn Springs.yielding_joint(self, loads: [Load]) -> Int? {
 // random stirs every such motion. The seed is fixed, and there are several pushes in case the
 // motions cancel at a joint in one of them.
 pub fn Springs.free_joints(self) -> List<Bool> {
+  claim result.size == @joint_count()
+
   var rng = random.new(1), is_free = List.filled(@joints.size, false)
   for _ in 0..3 {
     pushes = @joints.map(joint => Vector { x: rng.normal(), y: rng.normal() } * joint.freedom)
@@ -135,6 +197,9 @@ pub fn Springs.free_joints(self) -> List<Bool> {
 // Returns each strut's tension under loads that act together. If the struts can't balance them,
 // that's only an attempt, so the caller has to check it.
 pub fn Springs.tensions(self, loads: [Load]) -> List<F64> {
+  proved require are_on_joints(loads, @joint_count())
+  claim result.size == @strut_count
+
   var tensions = List.filled(@strut_count, 0.0), unbalanced = @relative_forces(loads)
   for _ in 0..max_corrections {
     // Even a rounding error sends a loose joint a long way on its tether, which would drown the
@@ -161,6 +226,9 @@ fn are_within(forces: [Vector], limit: F64) -> Bool { forces.all(force => force.
 
 // The total force on each joint that no support takes directly, as a fraction of the largest load.
 fn Springs.relative_forces(self, loads: [Load]) -> List<Vector> {
+  proved require are_on_joints(loads, @joint_count())
+  claim result.size == @joint_count()
+
   var forces = List.filled(@joints.size, Vector.zero())
   largest = @largest_force(loads)
   if largest == 0.0 { return forces }
@@ -173,16 +241,24 @@ fn Springs.relative_forces(self, loads: [Load]) -> List<Vector> {
 
 // The largest part of any load along an axis that its joint is free to move on.
 pub fn Springs.largest_force(self, loads: [Load]) -> F64 {
+  proved require are_on_joints(loads, @joint_count())
+
   loads.map(load => (load.force * @joints[load.joint].freedom).max_abs_component()).max() else 0.0
 }
 
 // A slender frame bends far enough to leave a little on its tethers. So the struts are given a
 // second try at that, and only what they can't carry at all remains.
 fn Springs.uncarried(self, forces: [Vector]) -> List<Vector> {
+  proved require forces.size == @joint_count()
+  claim result.size == @joint_count()
+
   @tether_forces(@tether_forces(forces))
 }
 
 fn Springs.tether_forces(self, forces: [Vector]) -> List<Vector> {
+  proved require forces.size == @joint_count()
+  claim result.size == @joint_count()
+
   moves = @displacements(forces)
   List.filled_by(moves.size, at => {
     root = tether * @joints[at].scale
@@ -191,6 +267,9 @@ fn Springs.tether_forces(self, forces: [Vector]) -> List<Vector> {
 }
 
 fn Springs.displacements(self, forces: [Vector]) -> List<Vector> {
+  proved require forces.size == @joint_count()
+  claim result.size == @joint_count()
+
   var scaled = List.filled(2 * @joints.size, 0.0)
   for at, joint in @joints {
     scaled[joint.column] = forces[at].x / joint.scale

@@ -1,6 +1,6 @@
 // Decides whether a set of struts supports the loads. That depends only on the frame's shape, and
 // never on how thick its struts are.
-import ./lattice { Lattice, Load }
+import ./lattice { Lattice, Load, are_on_joints }
 import ./springs { Springs }
 
 // Loads that the frame has to be able to carry with no others on it.
@@ -21,10 +21,17 @@ pub type Skeleton {
   pub readonly is_alive: List<Bool>,
   demands: List<Demand>,
 }
-  claim @is_alive.size == @lattice.struts.size
+  claim @lattice.has_its_joints() and @is_alive.size == @lattice.struts.size
+  claim are_all_on_joints(@demands, @lattice.joints.size)
   claim meets_demands(@lattice, @is_alive, @demands)
 
+spec fn are_all_on_joints(demands: [Demand], joint_count: Int) -> Bool {
+  every demand in demands { are_on_joints(demand.loads, joint_count) }
+}
+
 pub fn Skeleton.new(take lattice: Lattice) -> Skeleton fails Loose {
+  proved require lattice.has_its_joints()
+
   claim if succeeds { identical(result.lattice, old lattice) }
   claim if succeeds {
     every alive in result.is_alive { alive }
@@ -40,6 +47,8 @@ pub fn Skeleton.new(take lattice: Lattice) -> Skeleton fails Loose {
 // Removes each of the faded struts in turn, unless a load needs it or `is_acceptable` rejects the
 // struts that would be left. Whole runs are tried at once, since most can go.
 pub fn Skeleton.prune(edit self, faded: [Int], is_acceptable: fn([Bool]) -> Bool) {
+  proved require every strut in faded { 0 <= strut < @is_alive.size }
+
   claim identical(@lattice, old @lattice) and identical(@demands, old @demands)
 
   // Only faded struts are removed, and none comes back.
@@ -49,6 +58,9 @@ pub fn Skeleton.prune(edit self, faded: [Int], is_acceptable: fn([Bool]) -> Bool
 
   var done = 0, stride = faded.size
   while done < faded.size {
+    invariant stride >= 1 or done >= faded.size
+    decreases (faded.size - done, stride)
+
     run = faded[done..].first_items(stride)
     var survivors = copy @is_alive
     for strut in run { survivors[strut] = false }
@@ -65,6 +77,9 @@ pub fn Skeleton.prune(edit self, faded: [Int], is_acceptable: fn([Bool]) -> Bool
 }
 
 fn meets_demands(lattice: Lattice, is_alive: [Bool], demands: [Demand]) -> Bool {
+  proved require lattice.has_its_joints(), is_alive.size == lattice.struts.size
+  proved require are_all_on_joints(demands, lattice.joints.size)
+
   shape = Springs.of_shape(lattice, is_alive)
   demands.all(demand => shape.yielding_joint(demand.loads) is none)
 }
@@ -73,6 +88,9 @@ fn meets_demands(lattice: Lattice, is_alive: [Bool], demands: [Demand]) -> Bool 
 // prop each other up once the struts to the supports have gone. If the lattice can't carry some of
 // a set's loads alone, they may still balance each other, so those make one demand together.
 fn find_demands(lattice: Lattice, shape: Springs) -> List<Demand> {
+  proved require lattice.has_its_joints(), shape.joint_count() == lattice.joints.size
+  claim are_all_on_joints(result, lattice.joints.size)
+
   var demands = List<Demand>()
   for load_set, loads in lattice.load_sets {
     var balancing = List<Load>()
@@ -97,9 +115,15 @@ const slight = 1e-6
 // Support is judged against the largest load, which could hide the loss of slight ones. So wherever
 // the slightest few stand by themselves, they have to go on doing so.
 fn slight_groups(shape: Springs, loads: [Load]) -> List<List<Load>> {
+  proved require are_on_joints(loads, shape.joint_count())
+  claim every group in result { are_on_joints(group, shape.joint_count()) }
+
   limit = slight * shape.largest_force(loads)
-  slight_loads = loads.filter(load => shape.largest_force([load]) < limit)
-  rising = slight_loads.sorted_by(load => shape.largest_force([load]))
+  sized = loads.map(load => (shape.largest_force([load]), load))
+  rising = sized
+    .filter(((size, _)) => size < limit)
+    .sorted_by(((size, _)) => size)
+    .map(((_, load)) => load)
   var groups = List<List<Load>>()
   for count in 2..=rising.size {
     if shape.yielding_joint(rising[..count]) is none { groups.push(copy rising[..count]) }
@@ -109,6 +133,8 @@ fn slight_groups(shape: Springs, loads: [Load]) -> List<List<Load>> {
 }
 
 fn find_looseness(shape: Springs, demands: [Demand]) -> Loose {
+  proved require are_all_on_joints(demands, shape.joint_count())
+
   var load_sets = List<Int>(), is_free = shape.free_joints()
   for demand in demands {
     joint = shape.yielding_joint(demand.loads) else continue
