@@ -43,8 +43,17 @@ pub fn grow(
     every member in result.members { member.units >= 1 }
   }
 
+  claim if succeeds { frames.are_in_order(result.members) }
+  claim if succeeds {
+    every member in result.members { member.is_of(lattice) }
+  }
+
+  claim if succeeds { result.is_settled() or result.history.size == max_rounds + 1 }
+
   var growth = Growth(lattice, budget, fade_below)
-  for _ in 0..max_rounds {
+  for round in 0..max_rounds {
+    invariant identical(growth.lattice(), lattice) and growth.frame.history.size == round + 1
+
     if growth.frame.is_settled() { break }
     growth.step()
   }

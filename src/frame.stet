@@ -6,11 +6,13 @@ import ./springs { Springs }
 // volume. It has a tension for each load set, which is negative for compression.
 pub data Member { strut: Int, from: Int, to: Int, length: F64, units: Int, tensions: List<F64> }
 
-// The member runs between its strut's own joints, and has a tension for each load set.
-internal spec fn Member.is_of(self, lattice: Lattice) -> Bool {
-  0 <= @strut < lattice.struts.size
+// The member has its strut's own joints and length, and a tension for each load set.
+pub spec fn Member.is_of(self, lattice: Lattice) -> Bool {
+  lattice.has_its_joints()
+    and 0 <= @strut < lattice.struts.size
     and @from == lattice.struts[@strut].from
     and @to == lattice.struts[@strut].to
+    and identical(@length, lattice.length(@strut))
     and @tensions.size == lattice.load_sets.size
 }
 
@@ -27,6 +29,17 @@ pub data Stage { stiffness: F64, member_count: Int }
 // The members are in the lattice's order. The history begins with the starting lattice, and has one
 // more stage for each round.
 pub data Frame { members: List<Member>, history: List<Stage> }
+
+// The members are in the lattice's order, and no strut is there twice.
+pub spec fn are_in_order(members: [Member]) -> Bool {
+  every j in 0..members.size {
+    every i in 0..j { members[i].strut < members[j].strut }
+  }
+}
+
+pub spec fn has_strut(members: [Member], strut: Int) -> Bool {
+  any member in members { member.strut == strut }
+}
 
 // A frame has settled once this many rounds have pruned nothing and gained less than this fraction.
 const settling_rounds = 10

@@ -1,7 +1,7 @@
 // Grows a frame a round at a time. Each round prunes the struts that have faded, shares the budget
 // among the rest by how hard they worked, and solves the new frame.
 import math
-import ./frame { Frame, Member, measure, solve_members }
+import ./frame { Frame, Member, are_in_order, has_strut, measure, solve_members }
 import ./lattice { Flaw, Lattice }
 import ./material
 import ./support { Loose, Skeleton }
@@ -45,12 +45,12 @@ pub type Growth {
 }
   claim spends_exactly(@frame.members, @budget)
   claim every member in @frame.members { member.is_of(@skeleton.lattice) }
-  // The frame has every strut that the loads were found to be supported by.
-  claim every strut, alive in @skeleton.is_alive { not alive or has_strut(@frame.members, strut) }
+  claim are_in_order(@frame.members)
+  // The frame has just the struts that the loads were found to be supported by.
+  claim every strut, alive in @skeleton.is_alive { alive == has_strut(@frame.members, strut) }
 
-spec fn has_strut(members: [Member], strut: Int) -> Bool {
-  any member in members { member.strut == strut }
-}
+// The lattice that the frame is grown from.
+pub spec fn Growth.lattice(self) -> Lattice { @skeleton.lattice }
 
 spec fn spends_exactly(members: [Member], budget: Int) -> Bool {
   members.sum(member => member.units) == budget and every member in members { member.units >= 1 }
@@ -64,6 +64,10 @@ pub fn Growth.new(
   fade_below: Fraction = default_fade_below,
 ) -> Growth fails Refusal {
   claim if succeeds { result.budget == budget and result.frame.history.size == 1 }
+  claim if succeeds { identical(result.lattice(), lattice) }
+  claim if succeeds {
+    every strut in 0..lattice.struts.size { has_strut(result.frame.members, strut) }
+  }
 
   if lattice.first_flaw() is some(flaw) { fail :flawed(flaw) }
   bids = List.filled_by(lattice.struts.size, strut => Bid { strut, work: lattice.length(strut) })
@@ -87,9 +91,13 @@ fn has_work(lattice: Lattice) -> Bool {
 
 // Grows for one round. It can only fail with `:beyond_precision`, and then nothing has changed.
 pub fn Growth.step(edit self) fails Refusal {
-  claim @budget == old @budget
+  claim @budget == old @budget and identical(@lattice(), (old self).lattice())
   claim if fails { identical(self, old self) }
   claim if succeeds { @frame.history.size == old @frame.history.size + 1 }
+  claim identical(@frame.history[..old @frame.history.size], old @frame.history)
+
+  // A strut that has been pruned never comes back.
+  claim every member in @frame.members { has_strut(old @frame.members, member.strut) }
 
   faded = @faded_members()
   var skeleton = @skeleton
@@ -143,14 +151,18 @@ fn Growth.has_short_detours(self, is_alive: [Bool]) -> Bool {
 // Returns the living members, with their present units and the forces that they'd carry alone.
 fn Growth.survivors(self, is_alive: [Bool]) -> List<Member>? {
   require is_alive.size == @skeleton.is_alive.size
+
   claim if result is some(members) {
-    members.size <= @frame.members.size
-      and every member in members { member.is_of(@skeleton.lattice) }
+    members.size <= @frame.members.size and are_in_order(members)
   }
 
   claim if result is some(members) {
-    every member in @frame.members {
-      not is_alive[member.strut] or has_strut(members, member.strut)
+    every member in members { member.is_of(@skeleton.lattice) }
+  }
+
+  claim if result is some(members) {
+    every strut, alive in is_alive {
+      has_strut(members, strut) == (alive and has_strut(@frame.members, strut))
     }
   }
 
@@ -163,14 +175,22 @@ fn Growth.survivors(self, is_alive: [Bool]) -> List<Member>? {
 // A strut's call on the budget.
 type Bid { strut: Int, work: F64 }
 
+type Share { strut: Int, units: Int }
+
 fn build(lattice: Lattice, budget: Int, bids: [Bid]) -> List<Member> fails Refusal {
   proved require lattice.has_its_joints(), bids.size <= budget
   proved require every bid in bids { 0 <= bid.strut < lattice.struts.size }
-  claim if succeeds {
-    every member in result { member.is_of(lattice) }
+  proved require every j in 0..bids.size {
+    every i in 0..j { bids[i].strut != bids[j].strut }
   }
 
-  claim if succeeds { spends_exactly(result, budget) }
+  claim if succeeds { spends_exactly(result, budget) and are_in_order(result) }
+  claim if succeeds {
+    every member in result {
+      member.is_of(lattice) and any bid in bids { bid.strut == member.strut }
+    }
+  }
+
   claim if succeeds {
     every bid in bids { has_strut(result, bid.strut) }
   }
@@ -178,6 +198,13 @@ fn build(lattice: Lattice, budget: Int, bids: [Bid]) -> List<Member> fails Refus
   rising = bids.sorted_by(bid => bid.work)
   if not 0.0 < math.sum_of(rising, bid => bid.work) < F64.infinity() { fail :beyond_precision }
   units = material.share_out(budget, rising.map(bid => bid.work)) else fail :beyond_precision
-  members = solve_members(lattice, rising.map(bid => bid.strut), units) else fail :beyond_precision
-  members.sorted_by(member => member.strut)
+  unordered = List.filled_by(rising.size, at => Share { strut: rising[at].strut, units: units[at] })
+  prove unordered.map(share => share.units) == units
+  prove unordered.sum(share => share.units) == budget
+  prove every share in unordered { share.units >= 1 }
+  shares = unordered.sorted_by(share => share.strut)
+  prove shares.sum(share => share.units) == budget
+  prove every share in shares { share.units >= 1 }
+  solve_members(lattice, shares.map(share => share.strut), shares.map(share => share.units))
+    else fail :beyond_precision
 }
