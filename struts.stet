@@ -48,6 +48,10 @@ pub fn grow(
     every member in result.members { member.is_of(lattice) }
   }
 
+  claim if succeeds {
+    frames.are_solved(lattice, result.members) and result.is_measured(lattice)
+  }
+
   claim if succeeds { result.is_settled() or result.history.size == max_rounds + 1 }
 
   var growth = Growth(lattice, budget, fade_below)

@@ -67,6 +67,8 @@ pub fn solve_members(lattice: Lattice, struts: [Int], units: [Int]) -> List<Memb
     every member in members { member.is_of(lattice) }
   }
 
+  claim if result is some(members) { are_balanced(lattice, members) }
+
   var all_units = List.filled(lattice.struts.size, 0)
   for at, strut in struts { all_units[strut] = units[at] }
   springs = Springs.of_material(lattice, all_units)
@@ -89,6 +91,27 @@ pub fn solve_members(lattice: Lattice, struts: [Int], units: [Int]) -> List<Memb
 
   if not are_balanced(lattice, members) { return none }
   members
+}
+
+// The tensions are the solver's answer for these very struts and units, and they balance the loads.
+pub spec fn are_solved(lattice: Lattice, members: [Member]) -> Bool {
+  lattice.has_its_joints()
+    and members.size <= 1 << 48
+    and (every member in members { member.is_of(lattice) })
+    and are_balanced(lattice, members)
+    and solve_members(
+      lattice,
+      members.map(member => member.strut),
+      members.map(member => member.units),
+    ) is some(solved)
+    and identical(solved, members)
+}
+
+// The history ends with the stage of the frame as it is now.
+pub spec fn Frame.is_measured(self, lattice: Lattice) -> Bool {
+  lattice.has_its_joints()
+    and not @history.is_empty()
+    and identical(@history.last(), measure(lattice, @members))
 }
 
 // The force that may be left over at a joint, as a fraction of its set's largest load.
@@ -130,6 +153,9 @@ pub fn are_balanced(lattice: Lattice, members: [Member]) -> Bool {
 // Returns none if the stiffness doesn't fit in a float.
 pub fn measure(lattice: Lattice, members: [Member]) -> Stage? {
   proved require lattice.has_its_joints()
+  claim if result is some(stage) {
+    stage.member_count == members.size and 0.0 < stage.stiffness < F64.infinity()
+  }
 
   force = norm(lattice.load_sets.map(loads => {
     norm(lattice.net_forces(loads).map(net => net.x.hypot(net.y)))

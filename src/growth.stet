@@ -1,7 +1,7 @@
 // Grows a frame a round at a time. Each round prunes the struts that have faded, shares the budget
 // among the rest by how hard they worked, and solves the new frame.
 import math
-import ./frame { Frame, Member, are_in_order, has_strut, measure, solve_members }
+import ./frame { Frame, Member, are_in_order, are_solved, has_strut, measure, solve_members }
 import ./lattice { Flaw, Lattice }
 import ./material
 import ./support { Loose, Skeleton }
@@ -46,6 +46,8 @@ pub type Growth {
   claim spends_exactly(@frame.members, @budget)
   claim every member in @frame.members { member.is_of(@skeleton.lattice) }
   claim are_in_order(@frame.members)
+  claim are_solved(@skeleton.lattice, @frame.members)
+  claim @frame.is_measured(@skeleton.lattice)
   // The frame has just the struts that the loads were found to be supported by.
   claim every strut, alive in @skeleton.is_alive { alive == has_strut(@frame.members, strut) }
 
@@ -185,6 +187,7 @@ fn build(lattice: Lattice, budget: Int, bids: [Bid]) -> List<Member> fails Refus
   }
 
   claim if succeeds { spends_exactly(result, budget) and are_in_order(result) }
+  claim if succeeds { are_solved(lattice, result) }
   claim if succeeds {
     every member in result {
       member.is_of(lattice) and any bid in bids { bid.strut == member.strut }
