@@ -52,6 +52,7 @@ pub fn grow(
     frames.are_solved(lattice, result.members) and result.is_measured(lattice)
   }
 
+  claim if succeeds { growing.are_enough(lattice, result.members) }
   claim if succeeds { result.is_settled() or result.history.size == max_rounds + 1 }
 
   var growth = Growth(lattice, budget, fade_below)

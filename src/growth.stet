@@ -4,7 +4,7 @@ import math
 import ./frame { Frame, Member, are_in_order, are_solved, has_strut, measure, solve_members }
 import ./lattice { Flaw, Lattice }
 import ./material
-import ./support { Loose, Skeleton }
+import ./support { Loose, Skeleton, supports_every_load }
 
 pub type Refusal =
   | flawed(Flaw)
@@ -50,6 +50,15 @@ pub type Growth {
   claim @frame.is_measured(@skeleton.lattice)
   // The frame has just the struts that the loads were found to be supported by.
   claim every strut, alive in @skeleton.is_alive { alive == has_strut(@frame.members, strut) }
+  claim are_enough(@skeleton.lattice, @frame.members)
+
+// The rule about support holds of the members' struts.
+pub spec fn are_enough(lattice: Lattice, members: [Member]) -> Bool {
+  supports_every_load(
+    lattice,
+    range_list(0, lattice.struts.size).map(strut => has_strut(members, strut)),
+  )
+}
 
 // The lattice that the frame is grown from.
 pub spec fn Growth.lattice(self) -> Lattice { @skeleton.lattice }

@@ -24,6 +24,51 @@ pub type Skeleton {
   claim @lattice.has_its_joints() and @is_alive.size == @lattice.struts.size
   claim are_all_on_joints(@demands, @lattice.joints.size)
   claim meets_demands(@lattice, @is_alive, @demands)
+  claim if whole_shape(@lattice) returns whole { covers(@demands, @lattice.load_sets, whole) }
+  claim supports_every_load(@lattice, @is_alive)
+
+// The rule about support, in terms of the user's own loads. Each load that the whole lattice
+// carries alone is still carried alone, and the rest of its set are carried together.
+pub spec fn supports_every_load(lattice: Lattice, is_alive: [Bool]) -> Bool {
+  lattice.has_its_joints()
+    and is_alive.size == lattice.struts.size
+    and if whole_shape(lattice) returns whole and Springs.of_shape(lattice, is_alive) returns left {
+      every loads in lattice.load_sets { supports_set(left, loads, whole) }
+    }
+}
+
+spec fn supports_set(left: Springs, loads: [Load], whole: Springs) -> Bool {
+  rest = loads.filter(load => not carries(whole, [load]))
+  (rest.is_empty() or carries(left, rest))
+    and every load in loads { not carries(whole, [load]) or carries(left, [load]) }
+}
+
+spec fn carries(shape: Springs, loads: [Load]) -> Bool {
+  loads.size <= 1 << 48
+    and are_on_joints(loads, shape.joint_count())
+    and shape.yielding_joint(loads) is none
+}
+
+spec fn covers(demands: [Demand], load_sets: [List<Load>], whole: Springs) -> Bool {
+  every loads in load_sets { covers_set(demands, loads, whole) }
+}
+
+spec fn covers_set(demands: [Demand], loads: [Load], whole: Springs) -> Bool {
+  rest = loads.filter(load => not carries(whole, [load]))
+  (rest.is_empty() or is_demanded(demands, rest))
+    and every load in loads { not carries(whole, [load]) or is_demanded(demands, [load]) }
+}
+
+spec fn is_demanded(demands: [Demand], loads: [Load]) -> Bool {
+  any demand in demands { identical(demand.loads, loads) }
+}
+
+fn whole_shape(lattice: Lattice) -> Springs {
+  proved require lattice.has_its_joints()
+  claim result.joint_count() == lattice.joints.size
+
+  Springs.of_shape(lattice, List.filled(lattice.struts.size, true))
+}
 
 spec fn are_all_on_joints(demands: [Demand], joint_count: Int) -> Bool {
   every demand in demands { are_on_joints(demand.loads, joint_count) }
@@ -38,7 +83,7 @@ pub fn Skeleton.new(take lattice: Lattice) -> Skeleton fails Loose {
   }
 
   is_alive = List.filled(lattice.struts.size, true)
-  shape = Springs.of_shape(lattice, is_alive)
+  shape = whole_shape(lattice)
   demands = find_demands(lattice, shape)
   if not meets_demands(lattice, is_alive, demands) { fail find_looseness(shape, demands) }
   Skeleton { lattice, is_alive, demands }
@@ -84,29 +129,45 @@ fn meets_demands(lattice: Lattice, is_alive: [Bool], demands: [Demand]) -> Bool 
   demands.all(demand => shape.yielding_joint(demand.loads) is none)
 }
 
-// Makes each load a demand of its own, so that a large one can't hide a small one, and two can't
-// prop each other up once the struts to the supports have gone. If the lattice can't carry some of
-// a set's loads alone, they may still balance each other, so those make one demand together.
 fn find_demands(lattice: Lattice, shape: Springs) -> List<Demand> {
   proved require lattice.has_its_joints(), shape.joint_count() == lattice.joints.size
-  claim are_all_on_joints(result, lattice.joints.size)
+  claim are_all_on_joints(result, lattice.joints.size) and covers(result, lattice.load_sets, shape)
 
   var demands = List<Demand>()
   for load_set, loads in lattice.load_sets {
-    var balancing = List<Load>()
-    for load in loads {
-      if shape.yielding_joint([load]) is none {
-        demands.push(Demand { load_set, loads: [load] })
-      } else {
-        balancing.push(load)
-      }
-    }
+    invariant are_all_on_joints(demands, lattice.joints.size)
+    invariant covers(demands, lattice.load_sets[..load_set], shape)
 
-    if not balancing.is_empty() { demands.push(Demand { load_set, loads: balancing }) }
-    for group in slight_groups(shape, balancing) { demands.push(Demand { load_set, loads: group }) }
+    demands.append(demands_of_set(shape, load_set, loads))
   }
 
   demands
+}
+
+// Makes each load a demand of its own, so that a large one can't hide a small one, and two can't
+// prop each other up once the struts to the supports have gone. If the lattice can't carry some of
+// a set's loads alone, they may still balance each other, so those make one demand together.
+fn demands_of_set(shape: Springs, load_set: Int, loads: [Load]) -> List<Demand> {
+  proved require are_on_joints(loads, shape.joint_count())
+  claim are_all_on_joints(result, shape.joint_count()) and covers_set(result, loads, shape)
+
+  var demands = List<Demand>(), balancing = List<Load>()
+  for at, load in loads {
+    invariant are_all_on_joints(demands, shape.joint_count())
+    invariant identical(balancing, loads[..at].filter(load => not carries(shape, [load])))
+    invariant every done in loads[..at] {
+      not carries(shape, [done]) or is_demanded(demands, [done])
+    }
+
+    if shape.yielding_joint([load]) is none {
+      demands.push(Demand { load_set, loads: [load] })
+    } else {
+      balancing.push(load)
+    }
+  }
+
+  if not balancing.is_empty() { demands.push(Demand { load_set, loads: balancing }) }
+  demands + slight_groups(shape, balancing).map(group => Demand { load_set, loads: group })
 }
 
 // A load is slight if it's less than this fraction of the largest that it stands with.
