@@ -54,10 +54,11 @@ pub type Growth {
 
 // The rule about support holds of the members' struts.
 pub spec fn are_enough(lattice: Lattice, members: [Member]) -> Bool {
-  supports_every_load(
-    lattice,
-    range_list(0, lattice.struts.size).map(strut => has_strut(members, strut)),
-  )
+  supports_every_load(lattice, presence(members, lattice.struts.size))
+}
+
+spec fn presence(members: [Member], strut_count: Int) -> [Bool] {
+  range_list(0, strut_count).map(strut => has_strut(members, strut))
 }
 
 // The lattice that the frame is grown from.
@@ -75,6 +76,12 @@ pub fn Growth.new(
   fade_below: Fraction = default_fade_below,
 ) -> Growth fails Refusal {
   claim if succeeds { result.budget == budget and result.frame.history.size == 1 }
+  claim if fails :loose(loose) {
+    not loose.load_sets.is_empty()
+      and not loose.free_joints.is_empty()
+      and not supports_every_load(lattice, List.filled(lattice.struts.size, true))
+  }
+
   claim if succeeds { identical(result.lattice(), lattice) }
   claim if succeeds {
     every strut in 0..lattice.struts.size { has_strut(result.frame.members, strut) }
@@ -103,7 +110,7 @@ fn has_work(lattice: Lattice) -> Bool {
 // Grows for one round. It can only fail with `:beyond_precision`, and then nothing has changed.
 pub fn Growth.step(edit self) fails Refusal {
   claim @budget == old @budget and identical(@lattice(), (old self).lattice())
-  claim if fails { identical(self, old self) }
+  claim if fails { fails :beyond_precision and identical(self, old self) }
   claim if succeeds { @frame.history.size == old @frame.history.size + 1 }
   claim identical(@frame.history[..old @frame.history.size], old @frame.history)
 
@@ -117,6 +124,9 @@ pub fn Growth.step(edit self) fails Refusal {
   bids = survivors.map(member => Bid { strut: member.strut, work: work_of(member) })
   members = build(skeleton.lattice, @budget, bids)
   stage = measure(skeleton.lattice, members) else fail :beyond_precision
+
+  // This carries the skeleton's rule about support over to the members.
+  prove presence(members, skeleton.lattice.struts.size) == skeleton.is_alive
 
   @skeleton = skeleton
   @frame.members = members

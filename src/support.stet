@@ -30,6 +30,7 @@ pub type Skeleton {
 // The rule about support, in terms of the user's own loads. Each load that the whole lattice
 // carries alone is still carried alone, and the rest of its set are carried together.
 pub spec fn supports_every_load(lattice: Lattice, is_alive: [Bool]) -> Bool {
+  opaque
   lattice.has_its_joints()
     and is_alive.size == lattice.struts.size
     and if whole_shape(lattice) returns whole and Springs.of_shape(lattice, is_alive) returns left {
@@ -59,6 +60,20 @@ spec fn covers_set(demands: [Demand], loads: [Load], whole: Springs) -> Bool {
     and every load in loads { not carries(whole, [load]) or is_demanded(demands, [load]) }
 }
 
+// The only demand that the whole lattice can fail is the rest of a set, which has to stand
+// together.
+spec fn are_fair(demands: [Demand], load_sets: [List<Load>], whole: Springs) -> Bool {
+  every demand in demands {
+    0 <= demand.load_set < load_sets.size and is_fair(demand, load_sets[demand.load_set], whole)
+  }
+}
+
+spec fn is_fair(demand: Demand, loads: [Load], whole: Springs) -> Bool {
+  carries(whole, demand.loads)
+    or (not demand.loads.is_empty()
+      and identical(demand.loads, loads.filter(load => not carries(whole, [load]))))
+}
+
 spec fn is_demanded(demands: [Demand], loads: [Load]) -> Bool {
   any demand in demands { identical(demand.loads, loads) }
 }
@@ -80,6 +95,14 @@ pub fn Skeleton.new(take lattice: Lattice) -> Skeleton fails Loose {
   claim if succeeds { identical(result.lattice, old lattice) }
   claim if succeeds {
     every alive in result.is_alive { alive }
+  }
+
+  claim if fails {
+    not supports_every_load(old lattice, List.filled((old lattice).struts.size, true))
+  }
+
+  claim if fails Loose { load_sets, free_joints } {
+    not load_sets.is_empty() and not free_joints.is_empty()
   }
 
   is_alive = List.filled(lattice.struts.size, true)
@@ -132,11 +155,13 @@ fn meets_demands(lattice: Lattice, is_alive: [Bool], demands: [Demand]) -> Bool 
 fn find_demands(lattice: Lattice, shape: Springs) -> List<Demand> {
   proved require lattice.has_its_joints(), shape.joint_count() == lattice.joints.size
   claim are_all_on_joints(result, lattice.joints.size) and covers(result, lattice.load_sets, shape)
+  claim are_fair(result, lattice.load_sets, shape)
 
   var demands = List<Demand>()
   for load_set, loads in lattice.load_sets {
     invariant are_all_on_joints(demands, lattice.joints.size)
     invariant covers(demands, lattice.load_sets[..load_set], shape)
+    invariant are_fair(demands, lattice.load_sets, shape)
 
     demands.append(demands_of_set(shape, load_set, loads))
   }
@@ -150,10 +175,17 @@ fn find_demands(lattice: Lattice, shape: Springs) -> List<Demand> {
 fn demands_of_set(shape: Springs, load_set: Int, loads: [Load]) -> List<Demand> {
   proved require are_on_joints(loads, shape.joint_count())
   claim are_all_on_joints(result, shape.joint_count()) and covers_set(result, loads, shape)
+  claim every demand in result {
+    demand.load_set == load_set and is_fair(demand, loads, shape)
+  }
 
   var demands = List<Demand>(), balancing = List<Load>()
   for at, load in loads {
     invariant are_all_on_joints(demands, shape.joint_count())
+    invariant every demand in demands {
+      demand.load_set == load_set and carries(shape, demand.loads)
+    }
+
     invariant identical(balancing, loads[..at].filter(load => not carries(shape, [load])))
     invariant every done in loads[..at] {
       not carries(shape, [done]) or is_demanded(demands, [done])
@@ -177,7 +209,7 @@ const slight = 1e-6
 // the slightest few stand by themselves, they have to go on doing so.
 fn slight_groups(shape: Springs, loads: [Load]) -> List<List<Load>> {
   proved require are_on_joints(loads, shape.joint_count())
-  claim every group in result { are_on_joints(group, shape.joint_count()) }
+  claim every group in result { carries(shape, group) }
 
   limit = slight * shape.largest_force(loads)
   sized = loads.map(load => (shape.largest_force([load]), load))
@@ -195,9 +227,15 @@ fn slight_groups(shape: Springs, loads: [Load]) -> List<List<Load>> {
 
 fn find_looseness(shape: Springs, demands: [Demand]) -> Loose {
   proved require are_all_on_joints(demands, shape.joint_count())
+  proved require any demand in demands { not carries(shape, demand.loads) }
+  claim not result.load_sets.is_empty() and not result.free_joints.is_empty()
 
   var load_sets = List<Int>(), is_free = shape.free_joints()
-  for demand in demands {
+  for at, demand in demands {
+    invariant is_free.size == shape.joint_count()
+    invariant (every met in demands[..at] { carries(shape, met.loads) })
+      or (not load_sets.is_empty() and is_free.has(true))
+
     joint = shape.yielding_joint(demand.loads) else continue
     load_sets.push(demand.load_set)
     is_free[joint] = true  // A joint that's only just loose may not have counted as free.
