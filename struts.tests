@@ -1,6 +1,8 @@
 import random
 import ./src/model { Balanceable }
-import ./src/samples { are_near, bracket, cantilever, load, random_gappy, see_saw, sketch }
+import ./src/samples {
+  are_near, bracket, cantilever, load, random_gappy, random_rigid, see_saw, sketch,
+}
 
 fn shares(frame: Frame) -> List<(Int, Int)> {
   frame.members.map(member => (member.strut, member.units))
@@ -159,6 +161,54 @@ test "any numbers at all give a refusal or a finite frame" (
   frame = grow(lattice, budget, fade_below) catch _ { return }
   expect frame.members.all(member => member.effort().is_finite())
   expect frame.history.all(stage => 0.0 < stage.stiffness < F64.infinity())
+}
+
+fn odd_number(edit rng: random.Rng) -> F64 {
+  edges = [0.0, 5e-324, 1e-320, 1e-308, 1e-160, 1e160, F64.max_value(), F64.infinity(), F64.nan()]
+  size = if rng.chance(0.5) { edges[rng.below(edges.size)] } else { 10.0.powi(rng.below(31) - 15) }
+  if rng.chance(0.5) { size } else { -size }
+}
+
+fn make_odd(edit lattice: Lattice, edit rng: random.Rng) {
+  (number, joint) = (odd_number(edit rng), rng.below(lattice.joints.size + 2) - 1)
+  edit loads = lattice.load_sets[rng.below(lattice.load_sets.size)]
+  match rng.below(8) {
+    0 => lattice.joints[rng.below(lattice.joints.size)].x = number
+    1 => for edit each_joint in lattice.joints { each_joint.y *= number }
+    2 => for edit each_joint in lattice.joints { each_joint *= number }
+    3 => for edit one in loads { one.force *= number }
+    4 => loads.push(load(joint, number, odd_number(edit rng)))
+    5 => lattice.struts.push(Strut { from: joint, to: rng.below(lattice.joints.size) })
+    6 => lattice.supports.push(Support { joint, hold: Hold.all[rng.below(3)] })
+    else => lattice.joints.push(Vector { x: number, y: number })
+  }
+}
+
+test "a lattice with odd numbers anywhere is refused, or grows a frame that balances" (seed: u32) {
+  var rng = random.new(seed), frame_count = 0
+  for _ in 0..30 {
+    var lattice = random_rigid(edit rng)
+    for _ in 0..=rng.below(2) { make_odd(edit lattice, edit rng) }
+    budget = [lattice.struts.size, 1000, Int.max_value()][rng.below(3)]
+    frame = grow(lattice, budget, rng.float(), 3) catch _ { continue }
+    frame_count += 1
+    expect frame.members.all(member => member.effort().is_finite() and member.length.is_finite())
+    expect frame.history.all(stage => 0.0 < stage.stiffness < F64.infinity())
+    for set, loads in lattice.load_sets {
+      tensions = frame.members.map(member => (member.strut, member.tensions[set]))
+      expect model.imbalance(lattice, loads, tensions) <= 1e-6
+    }
+  }
+
+  expect frame_count > 0
+}
+
+test "repeated supports add up, and an unused joint is ignored" {
+  var lattice = bracket()
+  lattice.supports[1].hold = :rolls_along_x
+  lattice.supports += [Support { joint: 1, hold: :rolls_along_y }, Support { joint: 0 }]
+  lattice.joints.push(Vector { x: 2.0, y: 0.0 })
+  expect shares(grow(lattice, 1000)) == [(0, 390), (1, 610)]
 }
 
 test "every round spends the budget, supports the loads and agrees with the textbook" (seed: u32) {

@@ -23,7 +23,8 @@ fn load_vector(lattice: Lattice, loads: [Load]) -> List<F64> {
 }
 
 fn length(lattice: Lattice, strut: Int) -> F64 {
-  (lattice.joints[lattice.struts[strut].to] - lattice.joints[lattice.struts[strut].from]).length()
+  span = lattice.joints[lattice.struts[strut].to] - lattice.joints[lattice.struts[strut].from]
+  span.x.hypot(span.y)
 }
 
 // How much a strut stretches as each joint moves along each axis.
@@ -82,6 +83,23 @@ fn displacements(lattice: Lattice, units: [Int], loads: [Load]) -> List<F64> {
   }
 
   List.filled_by(size, at => if pivots.has(at) { forces[at] / matrix[at][at] } else { 0.0 })
+}
+
+// The most force that's left over along any axis of any joint, as a fraction of the largest load.
+pub fn imbalance(lattice: Lattice, loads: [Load], tensions: [(Int, F64)]) -> F64 {
+  alone = loads.map(load => load_vector(lattice, [load]))
+  largest = alone.flat_map(parts => parts.map(part => part.abs())).max() else 0.0
+  unit = if largest == 0.0 { 1.0 } else { largest }
+  var left = List.filled(2 * lattice.joints.size, 0.0)
+  for at in 0..left.size {
+    for parts in alone { left[at] += parts[at] / unit }
+  }
+
+  for (strut, tension) in tensions {
+    for at, part in stretch_vector(lattice, strut) { left[at] -= part * (tension / unit) }
+  }
+
+  left.map(part => part.abs()).max() else 0.0
 }
 
 // The loads that some struts can balance, as an orthonormal basis.
