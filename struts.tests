@@ -212,6 +212,12 @@ test "repeated supports add up, and an unused joint is ignored" {
 }
 
 test "every round spends the budget, supports the loads and agrees with the textbook" (seed: u32) {
+  check_rounds(seed)
+}
+
+test "a frame that's very nearly loose agrees with the textbook too" { check_rounds(826_787_048) }
+
+fn check_rounds(seed: u32) {
   var rng = random.new(seed)
   lattice = random_gappy(edit rng)
   budget = lattice.struts.size + rng.below([1, 50, 10_000][rng.below(3)])

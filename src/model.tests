@@ -55,7 +55,7 @@ pub fn stiffness(lattice: Lattice, units: [Int]) -> F64 {
   squares / work
 }
 
-// The direct stiffness method, by Gauss-Jordan elimination. It takes the largest pivot each time,
+// The direct stiffness method, by Gaussian elimination. It takes the largest pivot each time,
 // and leaves a coordinate still if it has no stiffness left.
 fn displacements(lattice: Lattice, units: [Int], loads: [Load]) -> List<F64> {
   var forces = load_vector(lattice, loads)
@@ -75,14 +75,19 @@ fn displacements(lattice: Lattice, units: [Int], loads: [Load]) -> List<F64> {
     if matrix[pivot][pivot] <= 1e-13 * math.sum(rates) { break }
     pivots.push(pivot)
     for i in 0..size {
-      if i == pivot { continue }
+      if pivots.has(i) { continue }
       ratio = matrix[i][pivot] / matrix[pivot][pivot]
       for j in 0..size { matrix[i][j] -= ratio * matrix[pivot][j] }
       forces[i] -= ratio * forces[pivot]
     }
   }
 
-  List.filled_by(size, at => if pivots.has(at) { forces[at] / matrix[at][at] } else { 0.0 })
+  var moves = List.filled(size, 0.0)
+  for at in pivots.reversed() {
+    moves[at] = (forces[at] - math.dot(matrix[at], moves)) / matrix[at][at]
+  }
+
+  moves
 }
 
 // The most force that's left over along any axis of any joint, as a fraction of the largest load.
