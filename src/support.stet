@@ -27,68 +27,6 @@ pub type Skeleton {
   claim if whole_shape(@lattice) returns whole { covers(@demands, @lattice.load_sets, whole) }
   claim supports_every_load(@lattice, @is_alive)
 
-// The rule about support, in terms of the user's own loads. Each load that the whole lattice
-// carries alone is still carried alone, and the rest of its set are carried together.
-pub spec fn supports_every_load(lattice: Lattice, is_alive: [Bool]) -> Bool {
-  opaque
-  lattice.has_its_joints()
-    and is_alive.size == lattice.struts.size
-    and if whole_shape(lattice) returns whole and Springs.of_shape(lattice, is_alive) returns left {
-      every loads in lattice.load_sets { supports_set(left, loads, whole) }
-    }
-}
-
-spec fn supports_set(left: Springs, loads: [Load], whole: Springs) -> Bool {
-  rest = loads.filter(load => not carries(whole, [load]))
-  (rest.is_empty() or carries(left, rest))
-    and every load in loads { not carries(whole, [load]) or carries(left, [load]) }
-}
-
-spec fn carries(shape: Springs, loads: [Load]) -> Bool {
-  loads.size <= 1 << 48
-    and are_on_joints(loads, shape.joint_count())
-    and shape.yielding_joint(loads) is none
-}
-
-spec fn covers(demands: [Demand], load_sets: [List<Load>], whole: Springs) -> Bool {
-  every loads in load_sets { covers_set(demands, loads, whole) }
-}
-
-spec fn covers_set(demands: [Demand], loads: [Load], whole: Springs) -> Bool {
-  rest = loads.filter(load => not carries(whole, [load]))
-  (rest.is_empty() or is_demanded(demands, rest))
-    and every load in loads { not carries(whole, [load]) or is_demanded(demands, [load]) }
-}
-
-// The only demand that the whole lattice can fail is the rest of a set, which has to stand
-// together.
-spec fn are_fair(demands: [Demand], load_sets: [List<Load>], whole: Springs) -> Bool {
-  every demand in demands {
-    0 <= demand.load_set < load_sets.size and is_fair(demand, load_sets[demand.load_set], whole)
-  }
-}
-
-spec fn is_fair(demand: Demand, loads: [Load], whole: Springs) -> Bool {
-  carries(whole, demand.loads)
-    or (not demand.loads.is_empty()
-      and identical(demand.loads, loads.filter(load => not carries(whole, [load]))))
-}
-
-spec fn is_demanded(demands: [Demand], loads: [Load]) -> Bool {
-  any demand in demands { identical(demand.loads, loads) }
-}
-
-fn whole_shape(lattice: Lattice) -> Springs {
-  proved require lattice.has_its_joints()
-  claim result.joint_count() == lattice.joints.size
-
-  Springs.of_shape(lattice, List.filled(lattice.struts.size, true))
-}
-
-spec fn are_all_on_joints(demands: [Demand], joint_count: Int) -> Bool {
-  every demand in demands { are_on_joints(demand.loads, joint_count) }
-}
-
 pub fn Skeleton.new(take lattice: Lattice) -> Skeleton fails Loose {
   proved require lattice.has_its_joints()
 
@@ -133,6 +71,8 @@ pub fn Skeleton.prune(edit self, faded: [Int], is_acceptable: fn([Bool]) -> Bool
     var survivors = copy @is_alive
     for strut in run { survivors[strut] = false }
     if meets_demands(@lattice, survivors, @demands) and is_acceptable(survivors) {
+      // Without this, the proof depends on a long search.
+      proof demands_suffice(@lattice, survivors, @demands)
       @is_alive = survivors
       done += run.size
       stride = 2 * run.size
@@ -144,9 +84,17 @@ pub fn Skeleton.prune(edit self, faded: [Int], is_acceptable: fn([Bool]) -> Bool
   }
 }
 
+fn whole_shape(lattice: Lattice) -> Springs {
+  proved require lattice.has_its_joints()
+  claim result.joint_count() == lattice.joints.size
+
+  Springs.of_shape(lattice, List.filled(lattice.struts.size, true))
+}
+
 fn meets_demands(lattice: Lattice, is_alive: [Bool], demands: [Demand]) -> Bool {
   proved require lattice.has_its_joints(), is_alive.size == lattice.struts.size
   proved require are_all_on_joints(demands, lattice.joints.size)
+  claim result == carries_all(Springs.of_shape(lattice, is_alive), demands)
 
   shape = Springs.of_shape(lattice, is_alive)
   demands.all(demand => shape.yielding_joint(demand.loads) is none)
@@ -243,4 +191,73 @@ fn find_looseness(shape: Springs, demands: [Demand]) -> Loose {
 
   free_joints = List.filled_by(is_free.size, joint => joint).filter(joint => is_free[joint])
   Loose { load_sets, free_joints }
+}
+
+// The rule about support, in terms of the user's own loads. Each load that the whole lattice
+// carries alone is still carried alone, and the rest of its set are carried together.
+pub spec fn supports_every_load(lattice: Lattice, is_alive: [Bool]) -> Bool {
+  opaque
+  lattice.has_its_joints()
+    and is_alive.size == lattice.struts.size
+    and if whole_shape(lattice) returns whole and Springs.of_shape(lattice, is_alive) returns left {
+      every loads in lattice.load_sets { supports_set(left, loads, whole) }
+    }
+}
+
+spec fn supports_set(left: Springs, loads: [Load], whole: Springs) -> Bool {
+  rest = loads.filter(load => not carries(whole, [load]))
+  (rest.is_empty() or carries(left, rest))
+    and every load in loads { not carries(whole, [load]) or carries(left, [load]) }
+}
+
+// The loads pass the test of support. A proof's lists have no limit on their size, and code's do.
+spec fn carries(shape: Springs, loads: [Load]) -> Bool {
+  loads.size <= 1 << 48
+    and are_on_joints(loads, shape.joint_count())
+    and shape.yielding_joint(loads) is none
+}
+
+spec fn carries_all(shape: Springs, demands: [Demand]) -> Bool {
+  every demand in demands { carries(shape, demand.loads) }
+}
+
+// No load is left out of the demands.
+spec fn covers(demands: [Demand], load_sets: [List<Load>], whole: Springs) -> Bool {
+  every loads in load_sets { covers_set(demands, loads, whole) }
+}
+
+spec fn covers_set(demands: [Demand], loads: [Load], whole: Springs) -> Bool {
+  rest = loads.filter(load => not carries(whole, [load]))
+  (rest.is_empty() or is_demanded(demands, rest))
+    and every load in loads { not carries(whole, [load]) or is_demanded(demands, [load]) }
+}
+
+// The only demand that the whole lattice can fail is the rest of a set, which has to stand
+// together.
+spec fn are_fair(demands: [Demand], load_sets: [List<Load>], whole: Springs) -> Bool {
+  every demand in demands {
+    0 <= demand.load_set < load_sets.size and is_fair(demand, load_sets[demand.load_set], whole)
+  }
+}
+
+spec fn is_fair(demand: Demand, loads: [Load], whole: Springs) -> Bool {
+  carries(whole, demand.loads)
+    or (not demand.loads.is_empty()
+      and identical(demand.loads, loads.filter(load => not carries(whole, [load]))))
+}
+
+spec fn is_demanded(demands: [Demand], loads: [Load]) -> Bool {
+  any demand in demands { identical(demand.loads, loads) }
+}
+
+// Struts that meet demands which cover every load support every load.
+proof fn demands_suffice(lattice: Lattice, is_alive: [Bool], demands: [Demand]) {
+  require lattice.has_its_joints(), is_alive.size == lattice.struts.size
+  require if Springs.of_shape(lattice, is_alive) returns left { carries_all(left, demands) }
+  require if whole_shape(lattice) returns whole { covers(demands, lattice.load_sets, whole) }
+  claim supports_every_load(lattice, is_alive)
+}
+
+spec fn are_all_on_joints(demands: [Demand], joint_count: Int) -> Bool {
+  every demand in demands { are_on_joints(demand.loads, joint_count) }
 }
