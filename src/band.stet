@@ -34,6 +34,7 @@ pub fn Factor.new(column_count: Size, rows: [List<Entry>], damping: F64) -> Fact
     invariant triangle.size == column_count and ends_by(triangle, end) and end <= column_count
 
     for entry in rows[at] {
+      // The prover can find this invariant and the next, but only by a long search.
       invariant ends_by(triangle, end) and end <= column_count
 
       scratch[entry.column] += entry.value
@@ -41,6 +42,7 @@ pub fn Factor.new(column_count: Size, rows: [List<Entry>], damping: F64) -> Fact
     }
 
     for column in starts[at]..end {
+      // A row only grows as far as `end`, so it then matches the part of `scratch` that it meets.
       invariant triangle.size == column_count and ends_by(triangle, end)
 
       if scratch[column].abs() > negligible {

@@ -73,7 +73,6 @@ fn assemble(lattice: Lattice, roots: [F64]) -> Springs {
   var springs = List<Spring>(), stiffest = List.filled(lattice.joints.size, 0.0)
   for strut, root in roots {
     invariant are_between_joints(springs, lattice.joints.size)
-    invariant every spring in springs { spring.strut < roots.size }
 
     if root == 0.0 { continue }
     (from, to) = (lattice.struts[strut].from, lattice.struts[strut].to)
@@ -114,8 +113,6 @@ fn banded_order(joint_count: Size, springs: [Spring]) -> List<Int> {
 
   var neighbors = List.filled(joint_count, List<Int>())
   for spring in springs {
-    invariant every list in neighbors { are_joints(list, joint_count) }
-
     neighbors[spring.from].push(spring.to)
     neighbors[spring.to].push(spring.from)
   }
@@ -145,11 +142,9 @@ fn sweep(neighbors: [List<Int>], edit is_marked: [Bool], start: Int) -> List<Int
   var reached: List<Int> = [start]
   for done in 0..neighbors.size {
     invariant are_joints(reached, is_marked.size)
-    invariant reached.size + unmarked(is_marked) == unmarked(old is_marked)
 
     joint = reached.get(done) else break
     for next in neighbors[joint] {
-      invariant are_joints(reached, is_marked.size)
       invariant reached.size + unmarked(is_marked) == unmarked(old is_marked)
 
       if is_marked[next] { continue }

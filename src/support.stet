@@ -107,10 +107,6 @@ fn find_demands(lattice: Lattice, shape: Springs) -> List<Demand> {
 
   var demands = List<Demand>()
   for load_set, loads in lattice.load_sets {
-    invariant are_all_on_joints(demands, lattice.joints.size)
-    invariant covers(demands, lattice.load_sets[..load_set], shape)
-    invariant are_fair(demands, lattice.load_sets, shape)
-
     demands.append(demands_of_set(shape, load_set, loads))
   }
 
@@ -129,7 +125,6 @@ fn demands_of_set(shape: Springs, load_set: Int, loads: [Load]) -> List<Demand> 
 
   var demands = List<Demand>(), balancing = List<Load>()
   for at, load in loads {
-    invariant are_all_on_joints(demands, shape.joint_count())
     invariant every demand in demands {
       demand.load_set == load_set and carries(shape, demand.loads)
     }
@@ -180,7 +175,6 @@ fn find_looseness(shape: Springs, demands: [Demand]) -> Loose {
 
   var load_sets = List<Int>(), is_free = shape.free_joints()
   for at, demand in demands {
-    invariant is_free.size == shape.joint_count()
     invariant (every met in demands[..at] { carries(shape, met.loads) })
       or (not load_sets.is_empty() and is_free.has(true))
 
