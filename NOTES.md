@@ -23,5 +23,7 @@
 - A faded strut that was kept is tried again once its effort has halved.
 - A frame has settled after ten rounds that prune nothing and gain no more than 0.001% in stiffness. Stiffness can dip in a round, through pruning or rounding.
 - With several loads, stiffness is the sum of the squared forces on the joints over the sum of force times distance moved. What a support takes directly is left out.
-- A load counts as supported if at most 1e-10 of it is left over at any joint. For loads that only stand together, that's of the largest. Those under a millionth of it are also tried by themselves, from the smallest up, and any group that stands stays supported. One under 1e-10 of it that's in no such group goes unnoticed.
+- A load counts as supported if at most 1e-10 of it is left over at any joint. For loads that only stand together, that's of the largest. Those under a millionth of it are also tried by themselves, from the smallest up, and any group that stands stays supported. One under 1e-10 of it that's in no such group can go unnoticed.
+- A run of struts that's bent by less than a few ten-millionths of their length counts as straight, so a load across it is refused as loose. A joint that moves less than about a millionth as far as the others may be left off the list of free ones.
+- Loads so near zero that their tensions can't be written to a millionth, which starts at about 1e-318, are refused as beyond precision.
 - Struts that cross don't meet unless they share a joint. Repeated struts, repeated supports and unused joints are accepted.

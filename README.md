@@ -61,15 +61,24 @@ Struts are linear springs on frictionless pins, and never buckle. A frame is onl
 On one core, 200 joints grow in about 0.2 s, 800 in 2 s and 5,000 in two minutes. A load on every joint takes several times as long.
 
 ## How sure it is
-**Proved,** for calls that return:
-- The members' units add up to exactly the budget, at the start and after every round, and each member has at least one.
-- A round adds one stage to the history, or else fails and changes nothing.
+**Proved,** for any lattice, budget and options:
+- No call panics or runs forever. A large enough one can still run out of memory, or take longer than you'd wait.
 
-**Checked on every call:**
-- No strut is removed until the rest have passed a test that they support every load. It's proved that a frame always has a set of struts that passed. That the test gives the right answer is only tested.
-- The tensions balance the loads at every joint, to a millionth of the set's largest load.
+**Proved of every frame,** at the start and after each round:
+- The members' units add up to exactly the budget, and each member has at least one.
+- The members are in the lattice's order, and no strut is there twice. Each has its strut's own joints and length, and a tension for each load set.
+- A frame starts with every strut, and one that's been pruned never comes back.
+- The tensions and the last stage of the history were worked out from the very members and units that you get. That the arithmetic is right is only tested.
+- A round adds one stage to the history and leaves the earlier ones alone, or else fails with `:beyond_precision` and changes nothing. `grow` returns a frame only once it has settled or the rounds have run out.
+
+**Checked on every call.** It's proved that no frame is returned without passing these two checks. That the checks themselves give the right answers is only tested.
+- *Support.* The frame's struts carry, alone, each load that the starting lattice carried alone, and they carry the rest of each set together. It's also proved that a lattice is only called loose if it fails this same check, and that the refusal names at least one set and one joint.
+- *Balance.* The tensions that you get balance the loads at every joint, to a millionth of the set's largest load.
 
 **Only tested:**
-- Tensions, refusals, free joints and pruning agree with a separate, textbook solver on random lattices, and with cases worked by hand.
-- Material follows the work, a known best frame is found, the stiffness is right, and pruning costs little of it. Nothing promises the stiffest frame possible.
-- Odd numbers get a refusal, and not a panic.
+- That a sound lattice does grow, and isn't refused as `:beyond_precision`. No proof says that a call succeeds.
+- Tensions, stiffness, refusals, free joints and pruning agree with a separate, textbook solver on random lattices, and with cases worked by hand.
+- Slight loads that only stand together keep their struts beside much larger ones.
+- Which struts fade, the order in which they're tried, the limit on detours and when a frame has settled.
+- Material follows the work, a known best frame is found, and pruning costs little stiffness. Nothing promises the stiffest frame possible.
+- Odd numbers get a refusal or a frame that balances, and each refusal's sentence says what's wrong.
