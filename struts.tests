@@ -58,6 +58,22 @@ test "a heavy see-saw doesn't hide the struts that a very light one needs" {
   expect grow(lattice, 1000).members.size == 9
 }
 
+test "a heavy see-saw doesn't hide a very light load that hangs in the air" {
+  var lattice = see_saw()
+  lattice.joints.push(Vector { x: 9.0, y: 9.0 })
+  lattice.load_sets[0].push(load(3, 0.0, each(-1e-11, -1e-200)))
+  expect grow(lattice, 100) fails :loose(Loose { load_sets: [0], free_joints: [1, 2, 3] })
+}
+
+test "a very light see-saw keeps its struts when a heavy one has an even lighter load" {
+  var lattice = see_saw()
+  lattice.joints += see_saw().joints
+  lattice.struts += see_saw().struts.map(strut => Strut { from: 3 + strut.from, to: 3 + strut.to })
+  lattice.supports.push(Support { joint: 3 })
+  lattice.load_sets[0] += [load(4, 0.0, -1e-11), load(5, 0.0, -1e-11), load(1, 0.0, -1e-12)]
+  expect grow(lattice, 100).members.size == 6
+}
+
 test "a see-saw that's trimmed by a tiny weight isn't called loose" {
   var lattice = see_saw()
   lattice.load_sets[0] = [load(1, 0.0, -1.0), load(2, 0.0, -1.0 + 1e-8), load(2, 0.0, -1e-8)]
