@@ -1,4 +1,5 @@
 import random
+import ./lattice { Support }
 import ./model { Balanceable }
 import ./samples { bracket, cantilever, load, random_gappy, random_rigid, see_saw, sketch }
 
@@ -126,4 +127,40 @@ test "a joint next to a lever's pivot is free, though it hardly moves" {
   joints = [(0.0, 0.0), (1e-4, 1e-4), (1.0, 0.0)]
   lever = sketch(joints, [(0, 1), (0, 2), (1, 2)], [0], [load(2, 0.0, -1.0)])
   expect Skeleton(lever) fails Loose { load_sets: [0], free_joints: [1, 2] }
+}
+
+// Loads of about 1 that are known to stand together, since they pull on the ends of a few struts.
+fn pulls_on_struts(lattice: Lattice, edit rng: random.Rng) -> List<Load> {
+  rng.sample(lattice.struts, min(2, lattice.struts.size)).flat_map(strut => {
+    force = lattice.joints[strut.to] - lattice.joints[strut.from]
+    [Load { joint: strut.to, force }, Load { joint: strut.from, force: -force }]
+  })
+}
+
+test "however light a load is, struts take it to a support or to a heavier load" (seed: u32) {
+  var rng = random.new(seed), lattice = random_gappy(edit rng)
+  lattice.supports.retain(_ => rng.chance(0.7))
+  sizes = [1.0, [1e-7, 1e-12, 1e-100][rng.below(3)], 1e-200]
+  var tiers = sizes.map(_ => pulls_on_struts(lattice, edit rng))
+  has_stray = rng.chance(0.5)
+  if has_stray {
+    tiers[1 + rng.below(2)].push(load(rng.below(lattice.joints.size), 1.0, 2.0))
+  }
+
+  lattice.load_sets = [[]]
+  for at, tier in tiers {
+    lattice.load_sets[0] += tier.map(one => Load { ..one, force: one.force * sizes[at] })
+  }
+
+  rng.shuffle(edit lattice.load_sets[0])
+  var skeleton = Skeleton(lattice) catch _ {
+    expect has_stray
+    return
+  }
+
+  skeleton.prune(List.filled_by(lattice.struts.size, strut => strut), _ => true)
+  for tier in tiers {
+    expect Balanceable(lattice, skeleton.is_alive).has(lattice, tier)
+    lattice.supports += tier.map(one => Support { joint: one.joint })
+  }
 }
