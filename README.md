@@ -78,7 +78,7 @@ On one core, 200 joints grow in about 0.2 s, 800 in 2 s and 5,000 in two minutes
 **Only tested:**
 - That a sound lattice does grow, and isn't refused as `:beyond_precision`. No proof says that a call succeeds.
 - Tensions, stiffness, refusals, free joints and pruning agree with a separate, textbook solver on random lattices, and with cases worked by hand.
-- Slight loads that only stand together keep their struts beside much larger ones.
+- A slight load keeps its struts beside much larger ones, and is refused if it has none.
 - Which struts fade, the order in which they're tried, the limit on detours and when a frame has settled.
 - Material follows the work, a known best frame is found, and pruning costs little stiffness. Nothing promises the stiffest frame possible.
 - Odd numbers get a refusal or a frame that balances, and each refusal's sentence says what's wrong.

@@ -21,6 +21,9 @@ const max_corrections = 6
 // or what's let through could pull hard on a run of struts that's only kinked by rounding.
 const carried_tolerance = 1e-10
 
+// A load is slight if it's less than this fraction of the largest that it stands with.
+pub const slight = 1e-6
+
 // A joint is free if its tether takes more than this when every joint is pushed by about 1.
 const free_tolerance = 1e-6
 
@@ -88,13 +91,33 @@ fn assemble(lattice: Lattice, roots: [F64]) -> Springs {
     if stiffest[joint] > 0.0 { joints[joint].scale = stiffest[joint] }
   }
 
+  factor = factor_of(joints, springs)
+  Springs { joints, springs, strut_count: roots.size, factor }
+}
+
+// The same springs, with a pin at each load's joint.
+fn Springs.pinned_at(self, loads: [Load]) -> Springs {
+  proved require are_on_joints(loads, @joint_count())
+  claim result.joint_count() == @joint_count()
+
+  var joints = @joints
+  for load in loads { joints[load.joint].freedom = Vector.zero() }
+  factor = factor_of(joints, @springs)
+  Springs { joints, springs: @springs, strut_count: @strut_count, factor }
+}
+
+fn factor_of(joints: [Joint], springs: [Spring]) -> Factor {
+  proved require are_between_joints(springs, joints.size),
+    every joint in joints { joint.column + 1 < 2 * joints.size }
+
+  claim result.column_count() == 2 * joints.size
+
   rows = springs.map(spring => {
     pull = spring.direction * spring.root
     joints[spring.from].entries(-pull) + joints[spring.to].entries(pull)
   })
 
-  factor = Factor(2 * joints.size, rows, tether)
-  Springs { joints, springs, strut_count: roots.size, factor }
+  Factor(2 * joints.size, rows, tether)
 }
 
 fn Joint.entries(self, pull: Vector) -> List<Entry> {
@@ -162,8 +185,30 @@ spec fn are_joints(numbers: [Int], joint_count: Int) -> Bool {
 
 spec fn unmarked(is_marked: [Bool]) -> Int { is_marked.count(marked => not marked) }
 
-// Returns the joint that gives way most under loads that act together, or none if they're carried.
+// Returns a joint that gives way under loads that act together, or none if they're carried.
 pub fn Springs.yielding_joint(self, loads: [Load]) -> Int? {
+  proved require are_on_joints(loads, @joint_count())
+  claim if result is some(joint) { 0 <= joint < @joint_count() }
+
+  if @most_yielding(loads) is some(joint) { return joint }
+
+  // Large loads hide what's left of slight ones. But however they balance each other, struts have
+  // to take the slight ones to a support or to a larger one's joint, so that's tried separately.
+  var largest = @largest_force(loads)
+  for _ in loads {
+    limit = slight * largest
+    lighter = loads.filter(load => @largest_force([load]) < limit)
+    largest = @largest_force(lighter)
+    if largest == 0.0 { break }
+    heavier = loads.filter(load => @largest_force([load]) >= limit)
+    if @pinned_at(heavier).most_yielding(lighter) is some(joint) { return joint }
+  }
+
+  none
+}
+
+// Returns the joint that gives way most, unless that's negligible beside the largest load.
+fn Springs.most_yielding(self, loads: [Load]) -> Int? {
   proved require are_on_joints(loads, @joint_count())
   claim if result is some(joint) { 0 <= joint < @joint_count() }
 

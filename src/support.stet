@@ -1,7 +1,7 @@
 // Decides whether a set of struts supports the loads. That depends only on the frame's shape, and
 // never on how thick its struts are.
 import ./lattice { Lattice, Load, are_on_joints }
-import ./springs { Springs }
+import ./springs { Springs, slight }
 
 // Loads that the frame has to be able to carry with no others on it.
 type Demand { load_set: Int, loads: List<Load> }
@@ -145,11 +145,8 @@ fn demands_of_set(shape: Springs, load_set: Int, loads: [Load]) -> List<Demand> 
   demands + slight_groups(shape, balancing).map(group => Demand { load_set, loads: group })
 }
 
-// A load is slight if it's less than this fraction of the largest that it stands with.
-const slight = 1e-6
-
-// Support is judged against the largest load, which could hide the loss of slight ones. So wherever
-// the slightest few stand by themselves, they have to go on doing so.
+// A large load can hide the loss of slight ones at its own joint. So wherever the slightest few
+// stand by themselves, they have to go on doing so.
 fn slight_groups(shape: Springs, loads: [Load]) -> List<List<Load>> {
   proved require are_on_joints(loads, shape.joint_count())
   claim every group in result { carries(shape, group) }

@@ -77,6 +77,16 @@ test "a see-saw keeps the struts that balance it" {
   expect skeleton.is_alive == [true, true, true]
 }
 
+test "a slight squeeze keeps its strut, though both its joints have large loads" {
+  // The four corners of a square are pulled along two of its sides, and squeezed along a third.
+  corners = [(0.0, 0.0), (1.0, 0.0), (0.0, 1.0), (1.0, 1.0)]
+  pulls: List<Load> = [load(0, 0.0, -1.0), load(1, 0.0, -1.0), load(2, 0.0, 1.0), load(3, 0.0, 1.0)]
+  squeeze = [load(0, 1e-12, 0.0), load(1, -1e-12, 0.0)]
+  var skeleton = Skeleton(sketch(corners, [(0, 2), (1, 3), (0, 1), (2, 3)], [], pulls + squeeze))
+  skeleton.prune([0, 1, 2, 3], _ => true)
+  expect skeleton.is_alive == [true, true, true, false]
+}
+
 test "pruning agrees with trying one strut at a time by textbook statics" (seed: u32) {
   var rng = random.new(seed)
   lattice = random_rigid(edit rng)
