@@ -134,6 +134,14 @@ test "a load so small that its tensions would round badly is refused" {
   expect grow(lattice, 1000) fails :beyond_precision
 }
 
+test "loads that all but cancel on a joint don't change a bar's stiffness" {
+  pulls = each([0.3, -0.1, -0.2], [0.1, 0.7, -0.8], [0.1, 0.2, -0.3], [1e15, 1.0, -1e15])
+  bar = sketch([(0.0, 0.0), (2.0, 0.0)], [(0, 1)], [0], pulls.map(pull => load(1, pull, 0.0)))
+  frame = grow(bar, 12)
+  expect last_stiffness(frame).is_near(3.0, 1e-9)
+  expect (frame.members[0].tensions[0] / (pulls[0] + pulls[1] + pulls[2])).is_near(1.0, 1e-9)
+}
+
 test "growth that's cut short says that it hasn't settled" {
   max_rounds = each(0, 3)
   frame = grow(cantilever(4, 3), 10_000, max_rounds: max_rounds)
