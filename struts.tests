@@ -142,6 +142,30 @@ test "loads that all but cancel on a joint don't change a bar's stiffness" {
   expect (frame.members[0].tensions[0] / (pulls[0] + pulls[1] + pulls[2])).is_near(1.0, 1e-9)
 }
 
+test "only the total on each joint matters, however it's split into loads" (seed: u32) {
+  var rng = random.new(seed)
+  whole = random_rigid(edit rng)
+  var split = copy whole
+  for edit loads in split.load_sets {
+    // These are whole numbers, so they cancel exactly.
+    extra = F64(rng.between(1, 10.pow(15)))
+    joint = rng.below(whole.joints.size)
+    loads += [load(joint, extra, extra), load(joint, -extra, -extra)]
+    rng.shuffle(edit loads)
+  }
+
+  expected = Growth(whole, 1000).frame catch :nothing_to_carry {
+    expect Growth(split, 1000) fails :nothing_to_carry
+    return
+  }
+
+  frame = Growth(split, 1000).frame
+  expect (last_stiffness(frame) / last_stiffness(expected)).is_near(1.0, 1e-9)
+  for at, member in frame.members {
+    expect are_near(member.tensions, expected.members[at].tensions)
+  }
+}
+
 test "growth that's cut short says that it hasn't settled" {
   max_rounds = each(0, 3)
   frame = grow(cantilever(4, 3), 10_000, max_rounds: max_rounds)
