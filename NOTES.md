@@ -26,5 +26,6 @@
 - With several loads, stiffness is the sum of the squared forces on the joints over the sum of force times distance moved. What a support takes directly is left out.
 - A load counts as supported if at most 1e-10 of it is left over at any joint. For loads that only stand together, that's of the largest. Those under a millionth of it are also judged by themselves: struts have to take them to a support or to a larger load's joint, and wherever the slightest few stand alone, they go on doing so.
 - A run of struts that's bent by less than a few ten-millionths of their length counts as straight, so a load across it is refused as loose. A joint that moves less than about a millionth as far as the others may be left off the list of free ones.
+- The loads on a joint are added up as floats. So 0.1, 0.2 and -0.3 leave a tiny load, and a frame grows toward it if there is no other.
 - Loads so near zero that their tensions can't be written to a millionth, which starts at about 1e-318, are refused as beyond precision.
 - Struts that cross don't meet unless they share a joint. Repeated struts, repeated supports and unused joints are accepted.

@@ -72,7 +72,7 @@ pub fn solve_members(lattice: Lattice, struts: [Int], units: [Int]) -> List<Memb
   var all_units = List.filled(lattice.struts.size, 0)
   for at, strut in struts { all_units[strut] = units[at] }
   springs = Springs.of_material(lattice, all_units)
-  solutions = lattice.load_sets.map(loads => springs.tensions(loads))
+  solutions = lattice.load_sets.map(loads => springs.tensions(lattice.net_forces(loads)))
 
   // `stet prove` finds this by itself, but the quicker check in `stet add` doesn't.
   prove every tensions in solutions { tensions.size == lattice.struts.size }

@@ -125,6 +125,7 @@ internal fn Lattice.freedoms(self) -> List<Vector> {
 // The total of the loads on each joint, leaving out what a support takes directly.
 internal fn Lattice.net_forces(self, loads: [Load]) -> List<Vector> {
   proved require @has_its_joints(), are_on_joints(loads, @joints.size)
+  claim result.size == @joints.size
 
   freedoms = @freedoms()
   var forces = List.filled(@joints.size, Vector.zero())

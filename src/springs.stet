@@ -11,7 +11,7 @@ import ./lattice { Lattice, Load, Vector, are_on_joints }
 // has to be well above a float's rounding, and well below the softest way in which a frame bends.
 const tether = 1e-9
 
-// The force that may be left over at a joint, as a fraction of the largest load, before the
+// The force that may be left over at a joint, as a fraction of the largest net force, before the
 // tensions are corrected again.
 const wanted_imbalance = 1e-11
 
@@ -234,13 +234,17 @@ pub fn Springs.free_joints(self) -> List<Bool> {
   is_free
 }
 
-// Returns each strut's tension under loads that act together. If the struts can't balance them,
-// that's only an attempt, so the caller has to check it.
-pub fn Springs.tensions(self, loads: [Load]) -> List<F64> {
-  proved require are_on_joints(loads, @joint_count())
+// Returns each strut's tension under the net force on each joint. If the struts can't balance
+// those, that's only an attempt, so the caller has to check it.
+pub fn Springs.tensions(self, forces: [Vector]) -> List<F64> {
+  proved require forces.size == @joint_count()
   claim result.size == @strut_count
 
-  var tensions = List.filled(@strut_count, 0.0), unbalanced = @relative_forces(loads)
+  var tensions = List.filled(@strut_count, 0.0)
+  largest = forces.map(force => force.max_abs_component()).max() else 0.0
+  if largest == 0.0 { return tensions }
+
+  var unbalanced = forces.map(force => force / largest)
   for _ in 0..max_corrections {
     // Even a rounding error sends a loose joint a long way on its tether, which would drown the
     // struts' stretches. So the tethers' part is taken out first.
@@ -257,7 +261,6 @@ pub fn Springs.tensions(self, loads: [Load]) -> List<F64> {
     if are_within(unbalanced, wanted_imbalance) { break }
   }
 
-  largest = @largest_force(loads)
   tensions.map(tension => tension * largest)
 }
 

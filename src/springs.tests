@@ -3,7 +3,7 @@ import ./model
 import ./samples { are_near, bracket, cantilever, load, random_rigid, sketch }
 
 fn solved(lattice: Lattice, units: [Int]) -> List<F64> {
-  Springs.of_material(lattice, units).tensions(lattice.load_sets[0])
+  Springs.of_material(lattice, units).tensions(lattice.net_forces(lattice.load_sets[0]))
 }
 
 test "a bracket's forces are set by its shape, whatever it's made of" {
@@ -18,7 +18,7 @@ test "struts in a line share a load by their stiffness, though their joint is lo
 }
 
 test "a load on a pin strains nothing" {
-  expect Springs.of_material(bracket(), [1, 1]).tensions([load(0, 1.0, 2.0)]) == [0.0, 0.0]
+  expect solved(Lattice { ..bracket(), load_sets: [[load(0, 1.0, 2.0)]] }, [1, 1]) == [0.0, 0.0]
 }
 
 test "a boom a thousand times as long as it's deep has the right moment at the wall" {
