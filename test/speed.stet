@@ -1,0 +1,34 @@
+// Checks that more loads don't make growth much slower. Times are compared with each other, so the
+// machine's speed doesn't matter.
+import struts { Lattice, Load, Support, Vector }
+
+fn weight(joint: Int, size: F64) -> Load { Load { joint, force: Vector { x: 0.0, y: -size } } }
+
+fn bridge(take loads: List<Load>) -> Lattice {
+  supports: List<Support> = [Support { joint: 0 }, Support { joint: 29 }]
+  Lattice { ..Lattice.grid(30, 15), supports, load_sets: [loads] }
+}
+
+// Takes the best of a few runs, in case the machine is busy.
+fn seconds_to_grow(lattice: Lattice) -> F64 {
+  var best = F64.infinity()
+  for _ in 0..3 {
+    start = Clock.monotonic()
+    _ = struts.grow(lattice, 10_000_000)
+    best = min(best, (Clock.monotonic() - start).float_seconds())
+  }
+
+  best
+}
+
+fn check(name: Str, lattice: Lattice, limit: F64) {
+  seconds = seconds_to_grow(lattice)
+  Console.print("{name} took {seconds.to_fixed(2)} s, of {limit.to_fixed(2)} s allowed")
+  if seconds > limit { panic("growth was too slow") }
+}
+
+fn main() {
+  one_load = seconds_to_grow(bridge([weight(15, 1.0)]))
+  own_weight = List.filled_by(450, joint => weight(joint, 1.0))
+  check("a load on every joint", bridge(own_weight), 6.0 * one_load)
+}
