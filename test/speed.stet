@@ -31,4 +31,8 @@ fn main() {
   one_load = seconds_to_grow(bridge([weight(15, 1.0)]))
   own_weight = List.filled_by(450, joint => weight(joint, 1.0))
   check("a load on every joint", bridge(own_weight), 6.0 * one_load)
+
+  // This is the very same problem, so any extra time is spent on the mere number of loads.
+  parts = List.filled(1024, weight(15, 1.0 / 1024.0))
+  check("one load in many parts", bridge(parts), 3.0 * one_load)
 }
