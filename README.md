@@ -58,7 +58,7 @@ Or it fails with a `Refusal`, which prints as a sentence:
 
 Struts are linear springs on frictionless pins, and never buckle. A frame is only braced against the loads that you gave, so it's a sketch, and no design for something that people will stand on.
 
-On one core, 200 joints grow in about 0.2 s, 800 in 2 s and 5,000 in two minutes. A load on every joint takes several times as long.
+On one core, with a few loads, 200 joints grow in about 0.2 s, 800 in 2 s and 5,000 in two minutes. A load on every joint takes 2 to 10 times as long, and about 25 times if most of those loads are slight.
 
 ## How sure it is
 **Proved,** for any lattice, budget and options:
@@ -81,4 +81,5 @@ On one core, 200 joints grow in about 0.2 s, 800 in 2 s and 5,000 in two minutes
 - A slight load keeps its struts beside much larger ones, and is refused if it has none.
 - Which struts fade, the order in which they're tried, the limit on detours and when a frame has settled.
 - Material follows the work, a known best frame is found, and pruning costs little stiffness. Nothing promises the stiffest frame possible.
+- Time doesn't grow with the mere number of loads.
 - Odd numbers get a refusal or a frame that balances, and each refusal's sentence says what's wrong.

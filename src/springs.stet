@@ -21,6 +21,11 @@ const max_corrections = 6
 // or what's let through could pull hard on a run of struts that's only kinked by rounding.
 const carried_tolerance = 1e-10
 
+// A load is plainly carried if it does at most this much work along each of a shape's motions. One
+// that's only just over `carried_tolerance` has less than one chance in a million of that, and the
+// chance falls with the cube of what's left over.
+const plain_tolerance = carried_tolerance / 100.0
+
 // A load is slight if it's less than this fraction of the largest that it stands with.
 pub const slight = 1e-6
 
@@ -59,14 +64,6 @@ pub fn Springs.of_material(lattice: Lattice, units: [Int]) -> Springs {
   claim result.joint_count() == lattice.joints.size and result.strut_count == units.size
 
   assemble(lattice, List.filled_by(units.size, at => F64(units[at]).sqrt() / lattice.length(at)))
-}
-
-// Gives each living strut the same stiffness, for questions that are only about the frame's shape.
-pub fn Springs.of_shape(lattice: Lattice, is_alive: [Bool]) -> Springs {
-  proved require lattice.has_its_joints(), is_alive.size == lattice.struts.size
-  claim result.joint_count() == lattice.joints.size
-
-  assemble(lattice, is_alive.map(alive => if alive { 1.0 } else { 0.0 }))
 }
 
 fn assemble(lattice: Lattice, roots: [F64]) -> Springs {
@@ -185,28 +182,6 @@ spec fn are_joints(numbers: [Int], joint_count: Int) -> Bool {
 
 spec fn unmarked(is_marked: [Bool]) -> Int { is_marked.count(marked => not marked) }
 
-// Returns a joint that gives way under loads that act together, or none if they're carried.
-pub fn Springs.yielding_joint(self, loads: [Load]) -> Int? {
-  proved require are_on_joints(loads, @joint_count())
-  claim if result is some(joint) { 0 <= joint < @joint_count() }
-
-  if @most_yielding(loads) is some(joint) { return joint }
-
-  // Large loads hide what's left of slight ones. But however they balance each other, struts have
-  // to take the slight ones to a support or to a larger one's joint, so that's tried separately.
-  var largest = @largest_force(loads)
-  for _ in loads {
-    limit = slight * largest
-    lighter = loads.filter(load => @largest_force([load]) < limit)
-    largest = @largest_force(lighter)
-    if largest == 0.0 { break }
-    heavier = loads.filter(load => @largest_force([load]) >= limit)
-    if @pinned_at(heavier).most_yielding(lighter) is some(joint) { return joint }
-  }
-
-  none
-}
-
 // Returns the joint that gives way most, unless that's negligible beside the largest load.
 fn Springs.most_yielding(self, loads: [Load]) -> Int? {
   proved require are_on_joints(loads, @joint_count())
@@ -215,23 +190,6 @@ fn Springs.most_yielding(self, loads: [Load]) -> Int? {
   forces = @uncarried(@relative_forces(loads))
   if are_within(forces, carried_tolerance) { return none }
   forces.find_max_by(force => force.length())
-}
-
-// Says of each joint whether it can move without stretching a strut. Pushing all the joints at
-// random stirs every such motion. The seed is fixed, and there are several pushes in case the
-// motions cancel at a joint in one of them.
-pub fn Springs.free_joints(self) -> List<Bool> {
-  claim result.size == @joint_count()
-
-  var rng = random.new(1), is_free = List.filled(@joints.size, false)
-  for _ in 0..3 {
-    pushes = @joints.map(joint => Vector { x: rng.normal(), y: rng.normal() } * joint.freedom)
-    for joint, force in @uncarried(pushes) {
-      if force.length() > free_tolerance { is_free[joint] = true }
-    }
-  }
-
-  is_free
 }
 
 // Returns each strut's tension under the net force on each joint. If the struts can't balance
@@ -283,7 +241,7 @@ fn Springs.relative_forces(self, loads: [Load]) -> List<Vector> {
 }
 
 // The largest part of any load along an axis that its joint is free to move on.
-pub fn Springs.largest_force(self, loads: [Load]) -> F64 {
+fn Springs.largest_force(self, loads: [Load]) -> F64 {
   proved require are_on_joints(loads, @joint_count())
 
   loads.map(load => (load.force * @joints[load.joint].freedom).max_abs_component()).max() else 0.0
@@ -323,4 +281,77 @@ fn Springs.displacements(self, forces: [Vector]) -> List<Vector> {
   @joints.map(
     joint => Vector { x: solved[joint.column], y: solved[joint.column + 1] } / joint.scale
   )
+}
+
+// Answers questions that are only about a frame's shape, so each living strut has the same
+// stiffness. Each motion is one in which the joints move without stretching a strut.
+pub type Shape { springs: Springs, motions: List<List<Vector>> }
+  claim every motion in @motions { motion.size == @springs.joint_count() }
+
+pub spec fn Shape.joint_count(self) -> Int { @springs.joint_count() }
+
+// Pushing all the joints at random stirs every way in which they're free to move. The seed is
+// fixed, and there are several pushes in case the motions cancel at a joint in one of them.
+pub fn Shape.new(lattice: Lattice, is_alive: [Bool]) -> Shape {
+  proved require lattice.has_its_joints(), is_alive.size == lattice.struts.size
+  claim result.joint_count() == lattice.joints.size
+
+  springs = assemble(lattice, is_alive.map(alive => if alive { 1.0 } else { 0.0 }))
+  var rng = random.new(1), motions = List<List<Vector>>()
+  for _ in 0..3 {
+    pushes =
+      springs.joints.map(joint => Vector { x: rng.normal(), y: rng.normal() } * joint.freedom)
+    motions.push(springs.uncarried(pushes))
+  }
+
+  Shape { springs, motions }
+}
+
+// Says of each joint whether it can move without stretching a strut.
+pub fn Shape.free_joints(self) -> List<Bool> {
+  claim result.size == @joint_count()
+
+  List.filled_by(@springs.joints.size, joint => {
+    @motions.any(motion => motion[joint].length() > free_tolerance)
+  })
+}
+
+// Returns a joint that gives way under loads that act together, or none if they're carried.
+pub fn Shape.yielding_joint(self, loads: [Load]) -> Int? {
+  proved require are_on_joints(loads, @joint_count())
+  claim if result is some(joint) { 0 <= joint < @joint_count() }
+
+  if loads is [load] and @plainly_carries(load) { return none }
+  if @springs.most_yielding(loads) is some(joint) { return joint }
+
+  // Large loads hide what's left of slight ones. But however they balance each other, struts have
+  // to take the slight ones to a support or to a larger one's joint, so that's tried separately.
+  var largest = @largest_force(loads)
+  for _ in loads {
+    limit = slight * largest
+    lighter = loads.filter(load => @largest_force([load]) < limit)
+    largest = @largest_force(lighter)
+    if largest == 0.0 { break }
+    heavier = loads.filter(load => @largest_force([load]) >= limit)
+    if @springs.pinned_at(heavier).most_yielding(lighter) is some(joint) { return joint }
+  }
+
+  none
+}
+
+// A load is carried if no free motion moves its joint along it. That needs no solving, which
+// matters since every load is checked each time that a strut is tried.
+fn Shape.plainly_carries(self, load: Load) -> Bool {
+  proved require 0 <= load.joint < @joint_count()
+
+  force = load.force * @springs.joints[load.joint].freedom
+  size = force.max_abs_component()
+  size == 0.0
+    or @motions.all(motion => motion[load.joint].dot(force / size).abs() <= plain_tolerance)
+}
+
+pub fn Shape.largest_force(self, loads: [Load]) -> F64 {
+  proved require are_on_joints(loads, @joint_count())
+
+  @springs.largest_force(loads)
 }

@@ -1,6 +1,6 @@
 import random
 import ./model
-import ./samples { are_near, bracket, cantilever, load, random_rigid, sketch }
+import ./samples { are_near, bracket, cantilever, load, random_gappy, random_rigid, sketch }
 
 fn solved(lattice: Lattice, units: [Int]) -> List<F64> {
   Springs.of_material(lattice, units).tensions(lattice.net_forces(lattice.load_sets[0]))
@@ -45,7 +45,7 @@ test "each joint is placed once and near its neighbors, however they're numbered
   boom.struts.retain(strut => (strut.from % 30 < 10) == (strut.to % 30 < 10))
   var numbers = List.filled_by(61, joint => joint)
   rng.shuffle(edit numbers)
-  springs = Springs.of_shape(boom, boom.struts.map(_ => true)).springs.map(spring => {
+  springs = Shape(boom, boom.struts.map(_ => true)).springs.springs.map(spring => {
     Spring { ..spring, from: numbers[spring.from], to: numbers[spring.to] }
   })
 
@@ -55,4 +55,17 @@ test "each joint is placed once and near its neighbors, however they're numbered
   // From a corner, the sweep reaches three joints and then two at a time.
   places = List.filled_by(61, joint => order.find(joint) else panic("unplaced"))
   expect springs.all(spring => (places[spring.from] - places[spring.to]).abs() <= 4)
+}
+
+test "the quick check of a load never differs from solving for it" (seed: u32) {
+  var rng = random.new(seed)
+  lattice = random_gappy(edit rng)
+  shape = Shape(lattice, lattice.struts.map(_ => true))
+  for at, strut in lattice.struts {
+    // The load is along a strut, or off it by anything down to a rounding error.
+    aside = Vector { x: rng.normal(), y: rng.normal() } * 0.1.powi(rng.below(18))
+    force = (lattice.direction(at) + aside) * [1e-300, 1.0, 1e300][rng.below(3)]
+    loads = [Load { joint: strut.to, force }]
+    expect shape.yielding_joint(loads) == shape.springs.most_yielding(loads)
+  }
 }

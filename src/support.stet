@@ -1,7 +1,7 @@
 // Decides whether a set of struts supports the loads. That depends only on the frame's shape, and
 // never on how thick its struts are.
 import ./lattice { Lattice, Load, are_on_joints }
-import ./springs { Springs, slight }
+import ./springs { Shape, slight }
 
 // Loads that the frame has to be able to carry with no others on it.
 type Demand { load_set: Int, loads: List<Load> }
@@ -84,23 +84,23 @@ pub fn Skeleton.prune(edit self, faded: [Int], is_acceptable: fn([Bool]) -> Bool
   }
 }
 
-fn whole_shape(lattice: Lattice) -> Springs {
+fn whole_shape(lattice: Lattice) -> Shape {
   proved require lattice.has_its_joints()
   claim result.joint_count() == lattice.joints.size
 
-  Springs.of_shape(lattice, List.filled(lattice.struts.size, true))
+  Shape(lattice, List.filled(lattice.struts.size, true))
 }
 
 fn meets_demands(lattice: Lattice, is_alive: [Bool], demands: [Demand]) -> Bool {
   proved require lattice.has_its_joints(), is_alive.size == lattice.struts.size
   proved require are_all_on_joints(demands, lattice.joints.size)
-  claim result == carries_all(Springs.of_shape(lattice, is_alive), demands)
+  claim result == carries_all(Shape(lattice, is_alive), demands)
 
-  shape = Springs.of_shape(lattice, is_alive)
+  shape = Shape(lattice, is_alive)
   demands.all(demand => shape.yielding_joint(demand.loads) is none)
 }
 
-fn find_demands(lattice: Lattice, shape: Springs) -> List<Demand> {
+fn find_demands(lattice: Lattice, shape: Shape) -> List<Demand> {
   proved require lattice.has_its_joints(), shape.joint_count() == lattice.joints.size
   claim are_all_on_joints(result, lattice.joints.size) and covers(result, lattice.load_sets, shape)
   claim are_fair(result, lattice.load_sets, shape)
@@ -116,7 +116,7 @@ fn find_demands(lattice: Lattice, shape: Springs) -> List<Demand> {
 // Makes each load a demand of its own, so that a large one can't hide a small one, and two can't
 // prop each other up once the struts to the supports have gone. If the lattice can't carry some of
 // a set's loads alone, they may still balance each other, so those make one demand together.
-fn demands_of_set(shape: Springs, load_set: Int, loads: [Load]) -> List<Demand> {
+fn demands_of_set(shape: Shape, load_set: Int, loads: [Load]) -> List<Demand> {
   proved require are_on_joints(loads, shape.joint_count())
   claim are_all_on_joints(result, shape.joint_count()) and covers_set(result, loads, shape)
   claim every demand in result {
@@ -147,7 +147,7 @@ fn demands_of_set(shape: Springs, load_set: Int, loads: [Load]) -> List<Demand> 
 
 // A large load can hide the loss of slight ones at its own joint. So wherever the slightest few
 // stand by themselves, they have to go on doing so.
-fn slight_groups(shape: Springs, loads: [Load]) -> List<List<Load>> {
+fn slight_groups(shape: Shape, loads: [Load]) -> List<List<Load>> {
   proved require are_on_joints(loads, shape.joint_count())
   claim every group in result { carries(shape, group) }
 
@@ -165,7 +165,7 @@ fn slight_groups(shape: Springs, loads: [Load]) -> List<List<Load>> {
   groups
 }
 
-fn find_looseness(shape: Springs, demands: [Demand]) -> Loose {
+fn find_looseness(shape: Shape, demands: [Demand]) -> Loose {
   proved require are_all_on_joints(demands, shape.joint_count())
   proved require any demand in demands { not carries(shape, demand.loads) }
   claim not result.load_sets.is_empty() and not result.free_joints.is_empty()
@@ -190,34 +190,34 @@ pub spec fn supports_every_load(lattice: Lattice, is_alive: [Bool]) -> Bool {
   opaque
   lattice.has_its_joints()
     and is_alive.size == lattice.struts.size
-    and if whole_shape(lattice) returns whole and Springs.of_shape(lattice, is_alive) returns left {
+    and if whole_shape(lattice) returns whole and Shape(lattice, is_alive) returns left {
       every loads in lattice.load_sets { supports_set(left, loads, whole) }
     }
 }
 
-spec fn supports_set(left: Springs, loads: [Load], whole: Springs) -> Bool {
+spec fn supports_set(left: Shape, loads: [Load], whole: Shape) -> Bool {
   rest = loads.filter(load => not carries(whole, [load]))
   (rest.is_empty() or carries(left, rest))
     and every load in loads { not carries(whole, [load]) or carries(left, [load]) }
 }
 
 // The loads pass the test of support. A proof's lists have no limit on their size, and code's do.
-spec fn carries(shape: Springs, loads: [Load]) -> Bool {
+spec fn carries(shape: Shape, loads: [Load]) -> Bool {
   loads.size <= 1 << 48
     and are_on_joints(loads, shape.joint_count())
     and shape.yielding_joint(loads) is none
 }
 
-spec fn carries_all(shape: Springs, demands: [Demand]) -> Bool {
+spec fn carries_all(shape: Shape, demands: [Demand]) -> Bool {
   every demand in demands { carries(shape, demand.loads) }
 }
 
 // No load is left out of the demands.
-spec fn covers(demands: [Demand], load_sets: [List<Load>], whole: Springs) -> Bool {
+spec fn covers(demands: [Demand], load_sets: [List<Load>], whole: Shape) -> Bool {
   every loads in load_sets { covers_set(demands, loads, whole) }
 }
 
-spec fn covers_set(demands: [Demand], loads: [Load], whole: Springs) -> Bool {
+spec fn covers_set(demands: [Demand], loads: [Load], whole: Shape) -> Bool {
   rest = loads.filter(load => not carries(whole, [load]))
   (rest.is_empty() or is_demanded(demands, rest))
     and every load in loads { not carries(whole, [load]) or is_demanded(demands, [load]) }
@@ -225,13 +225,13 @@ spec fn covers_set(demands: [Demand], loads: [Load], whole: Springs) -> Bool {
 
 // The only demand that the whole lattice can fail is the rest of a set, which has to stand
 // together.
-spec fn are_fair(demands: [Demand], load_sets: [List<Load>], whole: Springs) -> Bool {
+spec fn are_fair(demands: [Demand], load_sets: [List<Load>], whole: Shape) -> Bool {
   every demand in demands {
     0 <= demand.load_set < load_sets.size and is_fair(demand, load_sets[demand.load_set], whole)
   }
 }
 
-spec fn is_fair(demand: Demand, loads: [Load], whole: Springs) -> Bool {
+spec fn is_fair(demand: Demand, loads: [Load], whole: Shape) -> Bool {
   carries(whole, demand.loads)
     or (not demand.loads.is_empty()
       and identical(demand.loads, loads.filter(load => not carries(whole, [load]))))
@@ -244,7 +244,7 @@ spec fn is_demanded(demands: [Demand], loads: [Load]) -> Bool {
 // Struts that meet demands which cover every load support every load.
 proof fn demands_suffice(lattice: Lattice, is_alive: [Bool], demands: [Demand]) {
   require lattice.has_its_joints(), is_alive.size == lattice.struts.size
-  require if Springs.of_shape(lattice, is_alive) returns left { carries_all(left, demands) }
+  require if Shape(lattice, is_alive) returns left { carries_all(left, demands) }
   require if whole_shape(lattice) returns whole { covers(demands, lattice.load_sets, whole) }
   claim supports_every_load(lattice, is_alive)
 }
