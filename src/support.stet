@@ -214,6 +214,7 @@ spec fn carries_all(shape: Shape, demands: [Demand]) -> Bool {
 
 // No load is left out of the demands.
 spec fn covers(demands: [Demand], load_sets: [List<Load>], whole: Shape) -> Bool {
+  opaque
   every loads in load_sets { covers_set(demands, loads, whole) }
 }
 
