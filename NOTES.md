@@ -3,6 +3,7 @@
 ## Open questions about the spec
 - **Does "any load" mean each load, or each set?** Each load, which is the safer reading. A load that the starting lattice could carry alone can be carried alone by the frame. Loads that only ever stood by balancing each other, as on a see-saw, are accepted, and stay supported together.
 - **How exactly must loads balance each other?** To 1e-10 of the largest, so that rounding isn't called looseness. A lighter load than that has to reach the see-saw through struts, but isn't noticed if it would tip it.
+- **How slender may a lattice be?** Floats can't tell a very slender one from a loose one, so it's refused as loose, though it would stand. A braced boom of 5,000 square bays grows, and one of 8,000 is refused. Struts about 10,000 times shorter than their neighbors can also end in `:beyond_precision`, even once growth has begun.
 - **Does a frame have to be rigid?** No, it only has to carry the loads that were given. A weight may end up on one upright strut, and a joint in a straight run may lose its idle brace. Nothing buckles or topples in this model.
 - **Which joints "move freely"?** All that can start to move without stretching a strut, whether or not a load pushes them.
 - **What if the budget is less than the number of struts?** It's refused, since every candidate starts with a whole unit. Smaller units get around that.
@@ -26,6 +27,6 @@
 - With several loads, stiffness is the sum of the squared forces on the joints over the sum of force times distance moved. What a support takes directly is left out.
 - A load counts as supported if at most 1e-10 of it is left over at any joint. For loads that only stand together, that's of the largest. Those under a millionth of it are also judged by themselves: struts have to take them to a support or to a larger load's joint, and wherever the slightest few stand alone, they go on doing so.
 - A run of struts that's bent by less than a few ten-millionths of their length counts as straight, so a load across it is refused as loose. A joint that moves less than about a millionth as far as the others may be left off the list of free ones.
-- The loads on a joint are added up as floats. So 0.1, 0.2 and -0.3 leave a tiny load, and a frame grows toward it if there is no other.
+- The loads on a joint are added up as floats. So 0.1, 0.2 and -0.3 leave a tiny load, and a frame grows toward it if there's no other.
 - Loads so near zero that their tensions can't be written to a millionth, which starts at about 1e-318, are refused as beyond precision.
 - Struts that cross don't meet unless they share a joint. Repeated struts, repeated supports and unused joints are accepted.

@@ -33,9 +33,9 @@ The demo draws a bracket, a bridge and a tree:
 | `Strut { from, to }` | A candidate between two joints. |
 | `Support { joint, hold }` | The hold is `:pin` (the default), `:rolls_along_x` or `:rolls_along_y`. |
 | `Load { joint, force }` | The loads in a set act together. The sets act one at a time, and the frame grows to suit them all. |
-| `budget` | Whole units of volume, at least one for each candidate. Give ten or more each, or rounding will cost stiffness. |
+| `budget` | Whole units of volume, at least one for each candidate. Give ten or more each, or rounding will cost stiffness, and the frame may end up weaker than it began. |
 
-`grow(lattice, budget, fade_below = 0.02, max_rounds = 2000)` does the whole job. A strut fades once its force is less than `fade_below` of the average member's. Try 0.2 for fewer, bolder members. Much more than that costs a lot of stiffness.
+`grow(lattice, budget, fade_below = 0.02, max_rounds = 2000)` does the whole job. A strut fades once its force is less than `fade_below` of the average member's. It's from 0 to 1. Try 0.2 for fewer, bolder members. Much more than that costs a lot of stiffness.
 
 To animate it, make `var growth = struts.Growth(lattice, budget)`, and draw `growth.frame` after each `growth.step()`.
 
@@ -58,11 +58,11 @@ Or it fails with a `Refusal`, which prints as a sentence:
 
 Struts are linear springs on frictionless pins, and never buckle. A frame is only braced against the loads that you gave, so it's a sketch, and no design for something that people will stand on.
 
-On one core, with a few loads, 200 joints grow in about 0.2 s, 800 in 2 s and 5,000 in two minutes. A load on every joint takes 2 to 10 times as long, and about 25 times if most of those loads are slight.
+On one core, with a few loads, 200 joints grow in about 0.2 s, 800 in 2 s and 5,000 in two minutes. A load on every joint takes 2 to 10 times as long, and about 25 times if most of those loads are slight. A joint with hundreds of struts is slow too, unless it's pinned: a wheel with 800 spokes takes two minutes.
 
 ## How sure it is
-**Proved,** for any lattice, budget and options:
-- No call panics or runs forever. A large enough one can still run out of memory, or take longer than you'd wait.
+**Proved,** for any lattice and budget:
+- No call panics or runs forever. A large enough one can still run out of memory, or take longer than you'd wait. A `fade_below` outside 0 to 1, or a negative count, panics in your own code before the call, so check one that comes from a user.
 
 **Proved of every frame,** at the start and after each round:
 - The members' units add up to exactly the budget, and each member has at least one.
