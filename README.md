@@ -81,5 +81,5 @@ On one core, with a few loads, 200 joints grow in about 0.2 s, 800 in 2 s and 5,
 - A slight load keeps its struts beside much larger ones, and is refused if it has none.
 - Which struts fade, the order in which they're tried, the limit on detours and when a frame has settled.
 - Material follows the work, a known best frame is found, and pruning costs little stiffness. Nothing promises the stiffest frame possible.
-- Time doesn't grow with the mere number of loads.
+- Many loads in a set don't make growth much slower than one.
 - Odd numbers get a refusal or a frame that balances, and each refusal's sentence says what's wrong.
