@@ -263,7 +263,9 @@ test "every round spends the budget, supports the loads and agrees with the text
   check_rounds(seed)
 }
 
-test "a frame that's very nearly loose agrees with the textbook too" { check_rounds(826_787_048) }
+test "a frame that's very nearly loose agrees with the textbook too" {
+  check_rounds(each(826_787_048, 768_973_383))
+}
 
 fn check_rounds(seed: u32) {
   var rng = random.new(seed)

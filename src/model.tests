@@ -38,9 +38,21 @@ fn spring_rates(lattice: Lattice, units: [Int]) -> List<F64> {
   List.filled_by(units.size, at => F64(units[at]) / length(lattice, at).powi(2))
 }
 
+// Elimination loses digits on a frame that's nearly loose, so what's left unbalanced is solved for
+// a second time.
 pub fn tensions(lattice: Lattice, units: [Int], loads: [Load]) -> List<F64> {
-  (rates, moves) = (spring_rates(lattice, units), displacements(lattice, units, loads))
-  List.filled_by(units.size, at => rates[at] * math.dot(stretch_vector(lattice, at), moves))
+  var found = units.map(_ => 0.0), left = load_vector(lattice, loads)
+  for _ in 0..2 {
+    moves = displacements(lattice, units, left)
+    for strut, rate in spring_rates(lattice, units) {
+      stretch = stretch_vector(lattice, strut)
+      tension = rate * math.dot(stretch, moves)
+      found[strut] += tension
+      for at, part in stretch { left[at] -= part * tension }
+    }
+  }
+
+  found
 }
 
 // The sum of the squared forces over the sum of force times distance moved.
@@ -49,7 +61,7 @@ pub fn stiffness(lattice: Lattice, units: [Int]) -> F64 {
   for loads in lattice.load_sets {
     forces = load_vector(lattice, loads)
     squares += math.dot(forces, forces)
-    work += math.dot(forces, displacements(lattice, units, loads))
+    work += math.dot(forces, displacements(lattice, units, forces))
   }
 
   squares / work
@@ -57,8 +69,8 @@ pub fn stiffness(lattice: Lattice, units: [Int]) -> F64 {
 
 // The direct stiffness method, by Gaussian elimination. It takes the largest pivot each time,
 // and leaves a coordinate still if it has no stiffness left.
-fn displacements(lattice: Lattice, units: [Int], loads: [Load]) -> List<F64> {
-  var forces = load_vector(lattice, loads)
+fn displacements(lattice: Lattice, units: [Int], take applied: List<F64>) -> List<F64> {
+  var forces = applied
   size = forces.size
   rates = spring_rates(lattice, units)
   var matrix = List.filled(size, List.filled(size, 0.0)), pivots = List<Int>()
