@@ -1,12 +1,7 @@
 # Notes
 
 ## Open questions about the spec
-- **Does "any load" mean each load, or each set?** Each load, which is the safer reading. A load that the starting lattice could carry alone can be carried alone by the frame. Loads that only ever stood by balancing each other, as on a see-saw, are accepted, and stay supported together.
-- **How exactly must loads balance each other?** To 1e-10 of the largest, so that rounding isn't called looseness. A lighter load than that has to reach the see-saw through struts, but isn't noticed if it would tip it.
-- **How slender may a lattice be?** Floats can't tell a very slender one from a loose one, so it's refused as loose, though it would stand. A braced boom of 5,000 square bays grows, and one of 8,000 is refused. Struts about 10,000 times shorter than their neighbors can also end in `:beyond_precision`, even once growth has begun.
-- **Does a frame have to be rigid?** No, it only has to carry the loads that were given. A weight may end up on one upright strut, and a joint in a straight run may lose its idle brace. Nothing buckles or topples in this model.
-- **Which joints "move freely"?** All that can start to move without stretching a strut, whether or not a load pushes them.
-- **What if the budget is less than the number of struts?** It's refused, since every candidate starts with a whole unit. Smaller units get around that.
+None.
 
 ## Rules that must always hold
 1. The units in my frame add up to exactly my budget, after every round, and every member has at least one.
@@ -15,8 +10,18 @@
 4. The tensions and compressions that I get balance my loads at every joint, and are those of the frame that I get.
 5. Material goes to the struts that work hardest, and idle ones disappear.
 6. Bad input gets a refusal that says what's wrong, and never a crash or a frame of nonsense.
+7. A braced frame is rigid, at the start and after every round: no joint at which a member ends moves freely.
+8. Each member of a braced frame has its least share, where my budget allows.
+9. Bracing changes nothing unless I ask for it.
 
 ## Other rules that a user would notice
+- "Any load" means each load. One that the starting lattice could carry alone can be carried alone by the frame. Loads that only ever stood by balancing each other, as on a see-saw, are accepted, and stay supported together.
+- Loads have to balance each other to 1e-10 of the largest, so that rounding isn't called looseness. A lighter load than that has to reach the see-saw through struts, but isn't noticed if it would tip it.
+- Floats can't tell a very slender lattice from a loose one, so it's refused as loose, though it would stand. A boom of 5,000 square bays with diagonals grows, and one of 8,000 is refused. Struts about 10,000 times shorter than their neighbors can also end in `:beyond_precision`, even once growth has begun.
+- An unbraced frame needn't be rigid, and only has to carry the loads that were given. A weight may end up on one upright strut, and a joint in a straight run may lose its idle brace. Nothing buckles or topples in this model.
+- A joint moves freely if it can start to move without stretching a strut, whether or not a load pushes it.
+- A budget that's less than the number of struts is refused, since every candidate starts with a whole unit. Smaller units get around that.
+- Growth returns its last frame, even if an earlier one was stiffer.
 - Growth starts with every strut equally thick. A strut's stiffness is its units over the square of its length, so the material's modulus is 1.
 - Each round shares the budget by effort times length, so a set of larger loads counts for more. Shares are rounded down, and the scraps go to larger shares.
 - A strut has also faded if it earns less than one unit, and its effort is below the average.
@@ -30,3 +35,11 @@
 - The loads on a joint are added up as floats. So 0.1, 0.2 and -0.3 leave a tiny load, and a frame grows toward it if there's no other.
 - Loads so near zero that their tensions can't be written to a millionth, which starts at about 1e-318, are refused as beyond precision.
 - Struts that cross don't meet unless they share a joint. Repeated struts, repeated supports and unused joints are accepted.
+
+With bracing:
+- A lattice that isn't rigid is refused, with the joints that have struts and move freely. The refusals for a flaw, looseness, no load and a small budget come first. A run that counts as straight isn't rigid without a brace.
+- A member's least share is bracing × budget × its length ÷ the total length of the present members, rounded down. It's worked out in floats, to 14 digits, so a share that's that close to a whole number counts as whole. The members that earn more share the rest by effort times length.
+- Where the budget can't give every member both its least share and one unit, each gets one unit, and the least shares are scaled down to fit.
+- A faded strut only goes if the frame is rigid without it. A joint whose members have all faded goes with them on the same terms, and is tried before single struts are. If that leaves other such joints free to move, they go too.
+- Every tenth round since the last pruning is a clear-out, so a frame has one before it settles. Then a member has also faded if it doesn't earn its least share, and its effort is below the average. Every faded strut is tried, even if it was kept before, and the longest go first.
+- A settled frame has no strut or joint left that carries no force and could go.
