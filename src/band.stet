@@ -25,7 +25,20 @@ pub fn Factor.new(column_count: Size, rows: [List<Entry>], damping: F64) -> Fact
 
   claim result.column_count() == column_count
 
-  var triangle = List.filled(column_count, List.filled(1, damping))
+  Factor { rows: triangulate(List.filled(column_count, damping), rows) }
+}
+
+// Rotates the rows into a diagonal matrix. That's passed as a list, and not as a count, so that the
+// prover knows that every list here has room, and so that the call returns.
+fn triangulate(diagonal: [F64], rows: [List<Entry>]) -> List<List<F64>> {
+  proved require every row in rows {
+    every entry in row { entry.column < diagonal.size }
+  }
+
+  claim result.size == diagonal.size and ends_by(result, diagonal.size)
+
+  column_count = diagonal.size
+  var triangle = diagonal.map(value => List.filled(1, value))
   var scratch = List.filled(column_count, 0.0), end = 0
 
   // Taking the rows from left to right keeps the work on each inside the band.
@@ -55,7 +68,7 @@ pub fn Factor.new(column_count: Size, rows: [List<Entry>], damping: F64) -> Fact
     }
   }
 
-  Factor { rows: triangle }
+  triangle
 }
 
 // Each row has its diagonal, and nothing else from column `end` on.

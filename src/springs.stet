@@ -97,10 +97,20 @@ fn Springs.pinned_at(self, loads: [Load]) -> Springs {
   proved require are_on_joints(loads, @joint_count())
   claim result.joint_count() == @joint_count()
 
-  var joints = @joints
-  for load in loads { joints[load.joint].freedom = Vector.zero() }
+  joints = with_pins(@joints, loads)
   factor = factor_of(joints, @springs)
   Springs { joints, springs: @springs, strut_count: @strut_count, factor }
+}
+
+// Claims call `pinned_at`, so it has to be proved to return. That only works while it and
+// `factor_of` leave their loops to helpers.
+fn with_pins(take joints: List<Joint>, loads: [Load]) -> List<Joint> {
+  proved require are_on_joints(loads, joints.size)
+  claim result.size == (old joints).size
+  claim every at, joint in result { joint.column == (old joints)[at].column }
+
+  for load in loads { joints[load.joint].freedom = Vector.zero() }
+  joints
 }
 
 fn factor_of(joints: [Joint], springs: [Spring]) -> Factor {
@@ -109,12 +119,27 @@ fn factor_of(joints: [Joint], springs: [Spring]) -> Factor {
 
   claim result.column_count() == 2 * joints.size
 
-  rows = springs.map(spring => {
-    pull = spring.direction * spring.root
-    joints[spring.from].entries(-pull) + joints[spring.to].entries(pull)
-  })
+  Factor(2 * joints.size, rows_of(joints, springs), tether)
+}
 
-  Factor(2 * joints.size, rows, tether)
+// This is a loop, since the prover can't show that a `map` which builds these lists returns.
+fn rows_of(joints: [Joint], springs: [Spring]) -> List<List<Entry>> {
+  proved require are_between_joints(springs, joints.size),
+    every joint in joints { joint.column + 1 < 2 * joints.size }
+
+  claim every row in result {
+    every entry in row { entry.column < 2 * joints.size }
+  }
+
+  var rows = List<List<Entry>>()
+  for at, spring in springs {
+    invariant rows.size == at
+
+    pull = spring.direction * spring.root
+    rows.push(joints[spring.from].entries(-pull) + joints[spring.to].entries(pull))
+  }
+
+  rows
 }
 
 fn Joint.entries(self, pull: Vector) -> List<Entry> {
