@@ -1,6 +1,6 @@
 // Textbook statics, slow and dense, for tests to compare with. It calls none of the package's code.
 import math
-import ./lattice { Lattice, Load }
+import ./lattice { Lattice, Load, Vector }
 
 // A list with an x and a y for each joint, in which those that a support holds are zero.
 fn without_held(lattice: Lattice, take parts: List<F64>) -> List<F64> {
@@ -145,4 +145,21 @@ fn Balanceable.remainder(self, take parts: List<F64>) -> List<F64> {
 
 pub fn Balanceable.has(self, lattice: Lattice, loads: [Load]) -> Bool {
   @remainder(load_vector(lattice, loads)).all(part => part.abs() < 1e-8)
+}
+
+// The joints at which a living strut ends, and on which some push can't be balanced.
+pub fn unbraced_joints(lattice: Lattice, is_alive: [Bool]) -> List<Int> {
+  balanceable = Balanceable(lattice, is_alive)
+  List.filled_by(lattice.joints.size, joint => joint).filter(joint => {
+    struts_at(lattice, is_alive, joint).size > 0
+      and [Vector { x: 1.0, y: 0.0 }, Vector { x: 0.0, y: 1.0 }].any(force => {
+        not balanceable.has(lattice, [Load { joint, force }])
+      })
+  })
+}
+
+pub fn struts_at(lattice: Lattice, is_alive: [Bool], joint: Int) -> List<Int> {
+  List.filled_by(is_alive.size, at => at).filter(at => {
+    is_alive[at] and (lattice.struts[at].from == joint or lattice.struts[at].to == joint)
+  })
 }

@@ -1,0 +1,28 @@
+// Decides whether a set of struts is rigid. Like support, that depends only on the frame's shape.
+import ./lattice { Lattice, Load, Vector }
+import ./springs { Shape }
+
+const pushes = [Vector { x: 1.0, y: 0.0 }, Vector { x: 0.0, y: 1.0 }]
+
+// Returns the joints at which a living strut ends and that move freely, in order.
+pub fn unbraced_joints(lattice: Lattice, is_alive: [Bool]) -> List<Int> {
+  proved require lattice.has_its_joints(), is_alive.size == lattice.struts.size
+  claim every joint in result { 0 <= joint < lattice.joints.size }
+
+  var is_used = List.filled(lattice.joints.size, false)
+  for at, strut in lattice.struts {
+    if not is_alive[at] { continue }
+    for joint in [strut.from, strut.to] { is_used[joint] = true }
+  }
+
+  used = List.filled_by(is_used.size, joint => joint).filter(joint => is_used[joint])
+  shape = Shape(lattice, is_alive)
+  is_free = shape.free_joints()
+  free = used.filter(joint => is_free[joint])
+  if not free.is_empty() { return free }
+
+  // A joint that's only just loose may not have counted as free, but a load on it would be refused.
+  used.filter(joint => {
+    pushes.any(force => shape.yielding_joint([Load { joint, force }]) is not none)
+  })
+}
