@@ -30,13 +30,14 @@ pub type Flaw = lattices.Flaw
 pub type Loose = support.Loose
 
 // Grows a frame from `budget` units of material, until it settles or `max_rounds` have passed. A
-// strut fades once its effort is less than `fade_below` of the average member's. To watch the
-// rounds, use a Growth.
+// strut fades once its effort is less than `fade_below` of the average member's. With `bracing`,
+// the frame stays rigid. To watch the rounds, use a Growth.
 pub fn grow(
   lattice: Lattice,
   budget: Int,
   fade_below: Fraction = growing.default_fade_below,
   max_rounds: Size = 2000,
+  bracing: Fraction? = none,
 ) -> Frame fails Refusal {
   claim if succeeds { result.members.sum(member => member.units) == budget }
   claim if succeeds {
@@ -53,11 +54,13 @@ pub fn grow(
   }
 
   claim if succeeds { growing.are_enough(lattice, result.members) }
+  claim if succeeds and bracing is not none { growing.are_rigid(lattice, result.members) }
   claim if succeeds { result.is_settled() or result.history.size == max_rounds + 1 }
 
-  var growth = Growth(lattice, budget, fade_below)
+  var growth = Growth(lattice, budget, fade_below, bracing)
   for round in 0..max_rounds {
     invariant identical(growth.lattice(), lattice) and growth.frame.history.size == round + 1
+    invariant identical(growth.bracing, bracing)
 
     if growth.frame.is_settled() { break }
     growth.step()

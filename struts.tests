@@ -103,6 +103,7 @@ test "each refusal prints as a sentence, with its numbers in their places" {
     (:nothing_to_carry, "no load strains any strut, so there's nothing to grow toward"),
     (:budget_too_small(7), "the budget has to be at least 7, a unit for each strut"),
     (:beyond_precision, "the lengths or loads are too extreme to solve accurately"),
+    (:not_rigid([2, 3]), "the lattice can't be braced, since joints [2, 3] move freely"),
     (:flawed(:joint_not_finite(1)), "joint 1 isn't at a finite position"),
     (:flawed(:strut_joint_missing(2)), "strut 2 ends at a joint that doesn't exist"),
     (:flawed(:strut_without_length(3)), "strut 3 has both ends in the same place"),

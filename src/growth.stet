@@ -4,6 +4,7 @@ import math
 import ./frame { Frame, Member, are_in_order, are_solved, has_strut, measure, solve_members }
 import ./lattice { Flaw, Lattice }
 import ./material
+import ./rigidity { is_rigid }
 import ./support { Loose, Skeleton, supports_every_load }
 
 pub type Refusal =
@@ -12,6 +13,7 @@ pub type Refusal =
   | nothing_to_carry
   | budget_too_small(Int)  // This is the least budget that would do.
   | beyond_precision
+  | not_rigid(List<Int>)  // These joints have struts and move freely. They're in order.
 
 pub Refusal is Shown {
   fn text(self) -> Text {
@@ -21,6 +23,7 @@ pub Refusal is Shown {
       :nothing_to_carry => "no load strains any strut, so there's nothing to grow toward"
       :budget_too_small(least) => "the budget has to be at least {least}, a unit for each strut"
       :beyond_precision => "the lengths or loads are too extreme to solve accurately"
+      :not_rigid(joints) => "the lattice can't be braced, since joints {joints} move freely"
     }
   }
 }
@@ -36,6 +39,7 @@ const detour_slack = 1e-4
 
 pub type Growth {
   pub readonly budget: Int,
+  pub readonly bracing: Fraction?,
   pub readonly frame: Frame,
   skeleton: Skeleton,
   fade_below: Fraction,
@@ -51,10 +55,17 @@ pub type Growth {
   // The frame has just the struts that the loads were found to be supported by.
   claim every strut, alive in @skeleton.is_alive { alive == has_strut(@frame.members, strut) }
   claim are_enough(@skeleton.lattice, @frame.members)
+  claim @skeleton.is_braced == (@bracing is not none)
+  claim if @bracing is not none { are_rigid(@skeleton.lattice, @frame.members) }
 
 // The rule about support holds of the members' struts.
 pub spec fn are_enough(lattice: Lattice, members: [Member]) -> Bool {
   supports_every_load(lattice, presence(members, lattice.struts.size))
+}
+
+// No joint at which a member ends moves freely.
+pub spec fn are_rigid(lattice: Lattice, members: [Member]) -> Bool {
+  is_rigid(lattice, presence(members, lattice.struts.size))
 }
 
 spec fn presence(members: [Member], strut_count: Int) -> [Bool] {
@@ -69,11 +80,12 @@ spec fn spends_exactly(members: [Member], budget: Int) -> Bool {
 }
 
 // Starts with every strut equally thick. A strut will fade once its effort is less than
-// `fade_below` of the average member's.
+// `fade_below` of the average member's. With `bracing`, the frame stays rigid.
 pub fn Growth.new(
   lattice: Lattice,
   budget: Int,
   fade_below: Fraction = default_fade_below,
+  bracing: Fraction? = none,
 ) -> Growth fails Refusal {
   claim if succeeds { result.budget == budget and result.frame.history.size == 1 }
   claim if fails :loose(loose) {
@@ -82,7 +94,16 @@ pub fn Growth.new(
       and not supports_every_load(lattice, List.filled(lattice.struts.size, true))
   }
 
-  claim if succeeds { identical(result.lattice(), lattice) }
+  claim if fails :not_rigid(joints) {
+    bracing is not none
+      and not joints.is_empty()
+      and not is_rigid(lattice, List.filled(lattice.struts.size, true))
+  }
+
+  claim if succeeds {
+    identical(result.lattice(), lattice) and identical(result.bracing, bracing)
+  }
+
   claim if succeeds {
     every strut in 0..lattice.struts.size { has_strut(result.frame.members, strut) }
   }
@@ -90,13 +111,16 @@ pub fn Growth.new(
   if lattice.first_flaw() is some(flaw) { fail :flawed(flaw) }
   bids = List.filled_by(lattice.struts.size, strut => Bid { strut, work: lattice.length(strut) })
   if not bids.all(bid => bid.work.is_finite()) { fail :beyond_precision }
-  skeleton = Skeleton(lattice) catch loose { fail :loose(loose) }
+  var skeleton = Skeleton(lattice) catch loose { fail :loose(loose) }
   if not has_work(lattice) { fail :nothing_to_carry }
   if budget < lattice.struts.size { fail :budget_too_small(lattice.struts.size) }
+  if bracing is not none {
+    skeleton.brace() catch refused { fail :not_rigid(refused.free_joints) }
+  }
 
   members = build(lattice, budget, bids)
   stage = measure(lattice, members) else fail :beyond_precision
-  Growth { budget, frame: Frame { members, history: [stage] }, skeleton, fade_below }
+  Growth { budget, bracing, frame: Frame { members, history: [stage] }, skeleton, fade_below }
 }
 
 fn has_work(lattice: Lattice) -> Bool {
@@ -110,6 +134,7 @@ fn has_work(lattice: Lattice) -> Bool {
 // Grows for one round. It can only fail with `:beyond_precision`, and then nothing has changed.
 pub fn Growth.step(edit self) fails Refusal {
   claim @budget == old @budget and identical(@lattice(), (old self).lattice())
+  claim identical(@bracing, old @bracing)
   claim if fails { fails :beyond_precision and identical(self, old self) }
   claim if succeeds { @frame.history.size == old @frame.history.size + 1 }
   claim identical(@frame.history[..old @frame.history.size], old @frame.history)
@@ -125,7 +150,7 @@ pub fn Growth.step(edit self) fails Refusal {
   members = build(skeleton.lattice, @budget, bids)
   stage = measure(skeleton.lattice, members) else fail :beyond_precision
 
-  // This carries the skeleton's rule about support over to the members.
+  // This carries the skeleton's rules about support and rigidity over to the members.
   prove presence(members, skeleton.lattice.struts.size) == skeleton.is_alive
 
   @skeleton = skeleton

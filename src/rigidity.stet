@@ -26,3 +26,11 @@ pub fn unbraced_joints(lattice: Lattice, is_alive: [Bool]) -> List<Int> {
     pushes.any(force => shape.yielding_joint([Load { joint, force }]) is not none)
   })
 }
+
+// The living struts pass the test of rigidity.
+pub spec fn is_rigid(lattice: Lattice, is_alive: [Bool]) -> Bool {
+  opaque
+  lattice.has_its_joints()
+    and is_alive.size == lattice.struts.size
+    and if unbraced_joints(lattice, is_alive) returns joints { joints.is_empty() }
+}

@@ -1,6 +1,7 @@
-// Decides whether a set of struts supports the loads. That depends only on the frame's shape, and
-// never on how thick its struts are.
+// Decides whether a set of struts supports the loads, and prunes those that aren't needed. That
+// depends only on the frame's shape, and never on how thick its struts are.
 import ./lattice { Lattice, Load, are_on_joints }
+import ./rigidity { is_rigid, unbraced_joints }
 import ./springs { Shape, slight }
 
 // Loads that the frame has to be able to carry with no others on it.
@@ -15,10 +16,13 @@ pub Loose is Shown {
   }
 }
 
+pub data NotRigid { free_joints: List<Int> }
+
 // The struts of a lattice that are still alive.
 pub type Skeleton {
   pub readonly lattice: Lattice,
   pub readonly is_alive: List<Bool>,
+  pub readonly is_braced: Bool = false,
   demands: List<Demand>,
 }
   claim @lattice.has_its_joints() and @is_alive.size == @lattice.struts.size
@@ -26,11 +30,15 @@ pub type Skeleton {
   claim meets_demands(@lattice, @is_alive, @demands)
   claim if whole_shape(@lattice) returns whole { covers(@demands, @lattice.load_sets, whole) }
   claim supports_every_load(@lattice, @is_alive)
+  claim if @is_braced { is_rigid(@lattice, @is_alive) }
 
 pub fn Skeleton.new(take lattice: Lattice) -> Skeleton fails Loose {
   proved require lattice.has_its_joints()
 
-  claim if succeeds { identical(result.lattice, old lattice) }
+  claim if succeeds {
+    identical(result.lattice, old lattice) and not result.is_braced
+  }
+
   claim if succeeds {
     every alive in result.is_alive { alive }
   }
@@ -50,12 +58,27 @@ pub fn Skeleton.new(take lattice: Lattice) -> Skeleton fails Loose {
   Skeleton { lattice, is_alive, demands }
 }
 
-// Removes each of the faded struts in turn, unless a load needs it or `is_acceptable` rejects the
-// struts that would be left. Whole runs are tried at once, since most can go.
+// Has the skeleton stay rigid from now on, or fails if it isn't rigid to begin with.
+pub fn Skeleton.brace(edit self) fails NotRigid {
+  claim identical(@lattice, old @lattice) and @is_alive == old @is_alive
+  claim if succeeds { @is_braced }
+  claim if fails NotRigid { free_joints } {
+    not free_joints.is_empty() and not is_rigid(@lattice, @is_alive)
+  }
+
+  free_joints = unbraced_joints(@lattice, @is_alive)
+  if not free_joints.is_empty() { fail NotRigid { free_joints } }
+  @is_braced = true
+}
+
+// Removes each of the faded struts in turn, unless a load needs it, it's needed as a brace, or
+// `is_acceptable` rejects the struts that would be left. Whole runs are tried at once, since most
+// can go.
 pub fn Skeleton.prune(edit self, faded: [Int], is_acceptable: fn([Bool]) -> Bool) {
   proved require every strut in faded { 0 <= strut < @is_alive.size }
 
   claim identical(@lattice, old @lattice) and identical(@demands, old @demands)
+  claim @is_braced == old @is_braced
 
   // Only faded struts are removed, and none comes back.
   claim every strut, alive in @is_alive {
@@ -70,7 +93,8 @@ pub fn Skeleton.prune(edit self, faded: [Int], is_acceptable: fn([Bool]) -> Bool
     run = faded[done..].first_items(stride)
     var survivors = copy @is_alive
     for strut in run { survivors[strut] = false }
-    if meets_demands(@lattice, survivors, @demands) and is_acceptable(survivors) {
+    stands = not @is_braced or unbraced_joints(@lattice, survivors).is_empty()
+    if stands and meets_demands(@lattice, survivors, @demands) and is_acceptable(survivors) {
       // Without this, the proof depends on a long search.
       proof demands_suffice(@lattice, survivors, @demands)
       @is_alive = survivors
