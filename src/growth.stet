@@ -143,8 +143,15 @@ pub fn Growth.step(edit self) fails Refusal {
   claim every member in @frame.members { has_strut(old @frame.members, member.strut) }
 
   faded = @faded_members()
+  due = faded.filter(member => @is_due(member))
+  kept = faded.filter(member => not @is_due(member))
   var skeleton = @skeleton
-  skeleton.prune(faded.map(member => member.strut), is_alive => @has_short_detours(is_alive))
+  skeleton.prune(
+    due.map(member => member.strut),
+    is_alive => @has_short_detours(is_alive),
+    kept.map(member => member.strut),
+  )
+
   survivors = @survivors(skeleton.is_alive) else fail :beyond_precision
   bids = survivors.map(member => Bid { strut: member.strut, work: work_of(member) })
   members = build(skeleton.lattice, @budget, bids)
@@ -156,7 +163,7 @@ pub fn Growth.step(edit self) fails Refusal {
   @skeleton = skeleton
   @frame.members = members
   @frame.history.push(stage)
-  for member in faded { @faded_at[member.strut] = member.effort() }
+  for member in due { @faded_at[member.strut] = member.effort() }
 }
 
 // Volumes in proportion to this strain every member equally, which is the stiffest way to carry the
@@ -172,15 +179,18 @@ fn Growth.faded_members(self) -> List<Member> {
   average_effort = math.sum_of(members, member => member.effort()) / F64(members.size)
   work_per_unit = math.sum_of(members, work_of) / F64(@budget)
   faded = members.filter(member => {
-    effort = member.effort()
-    if @faded_at.get(member.strut) is some(earlier) and effort >= earlier / 2.0 { return false }
-
     // A strut that doesn't earn a unit has faded too, unless it's only short, and works hard.
     limit = if work_of(member) < work_per_unit { 1.0 } else { @fade_below }
-    effort < limit * average_effort
+    member.effort() < limit * average_effort
   })
 
   faded.sorted_by(member => member.effort())
+}
+
+// Says whether a faded member is worth trying.
+fn Growth.is_due(self, member: Member) -> Bool {
+  earlier = @faded_at.get(member.strut) else return true
+  member.effort() < earlier / 2.0
 }
 
 // A thin strut that braces a slight kink in a thick one may be all that saves the frame from huge

@@ -163,3 +163,23 @@ pub fn struts_at(lattice: Lattice, is_alive: [Bool], joint: Int) -> List<Int> {
     is_alive[at] and (lattice.struts[at].from == joint or lattice.struts[at].to == joint)
   })
 }
+
+// The living struts are rigid, and carry each load.
+pub fn stands_braced(lattice: Lattice, is_alive: [Bool]) -> Bool {
+  balanceable = Balanceable(lattice, is_alive)
+  unbraced_joints(lattice, is_alive).is_empty()
+    and lattice.load_sets.all(loads => loads.all(load => balanceable.has(lattice, [load])))
+}
+
+// Each idle strut that a braced frame could do without, and the struts of each such joint.
+pub fn spare_parts(lattice: Lattice, is_alive: [Bool], idle: [Int]) -> List<List<Int>> {
+  var parts = List.filled_by(lattice.joints.size, joint => struts_at(lattice, is_alive, joint))
+  for strut in idle { parts.push([strut]) }
+  parts.filter(struts => {
+    not struts.is_empty()
+      and struts.all(strut => is_alive[strut] and idle.has(strut))
+      and stands_braced(lattice, List.filled_by(is_alive.size, at => {
+        is_alive[at] and not struts.has(at)
+      }))
+  })
+}

@@ -27,6 +27,50 @@ pub fn unbraced_joints(lattice: Lattice, is_alive: [Bool]) -> List<Int> {
   })
 }
 
+// Returns the living struts at each joint that has some, and whose struts have all faded.
+pub fn faded_joints(lattice: Lattice, is_alive: [Bool], is_faded: [Bool]) -> List<List<Int>> {
+  proved require lattice.has_its_joints(), is_alive.size == lattice.struts.size
+  proved require is_faded.size == is_alive.size
+  claim every struts in result {
+    every strut in struts { 0 <= strut < is_faded.size and is_faded[strut] }
+  }
+
+  var struts_at = List.filled(lattice.joints.size, List<Int>())
+  for at, strut in lattice.struts {
+    if not is_alive[at] { continue }
+    for joint in [strut.from, strut.to] { struts_at[joint].push(at) }
+  }
+
+  struts_at.filter(struts => not struts.is_empty() and struts.all(strut => is_faded[strut]))
+}
+
+// Takes away the joints that move freely, with their struts, until the rest is rigid. So an idle
+// limb goes all at once. Returns none if that would take a strut that hasn't faded.
+pub fn rigid_part(lattice: Lattice, is_alive: [Bool], is_faded: [Bool]) -> List<Bool>? {
+  proved require lattice.has_its_joints(), is_alive.size == lattice.struts.size
+  proved require is_faded.size == is_alive.size
+  claim if result is some(left) { left.size == is_alive.size and is_rigid(lattice, left) }
+  claim if result is some(left) {
+    every strut, alive in left { alive == is_alive[strut] or (not alive and is_faded[strut]) }
+  }
+
+  // Each pass but the last takes away a joint.
+  var left = copy is_alive
+  for _ in 0..=lattice.joints.size {
+    unbraced = unbraced_joints(lattice, left)
+    if unbraced.is_empty() { return left }
+    var is_unbraced = List.filled(lattice.joints.size, false)
+    for joint in unbraced { is_unbraced[joint] = true }
+    for at, strut in lattice.struts {
+      if not (left[at] and (is_unbraced[strut.from] or is_unbraced[strut.to])) { continue }
+      if not is_faded[at] { return none }
+      left[at] = false
+    }
+  }
+
+  none
+}
+
 // The living struts pass the test of rigidity.
 pub spec fn is_rigid(lattice: Lattice, is_alive: [Bool]) -> Bool {
   opaque

@@ -1,7 +1,7 @@
 // Decides whether a set of struts supports the loads, and prunes those that aren't needed. That
 // depends only on the frame's shape, and never on how thick its struts are.
 import ./lattice { Lattice, Load, are_on_joints }
-import ./rigidity { is_rigid, unbraced_joints }
+import ./rigidity { faded_joints, is_rigid, rigid_part, unbraced_joints }
 import ./springs { Shape, slight }
 
 // Loads that the frame has to be able to carry with no others on it.
@@ -73,30 +73,45 @@ pub fn Skeleton.brace(edit self) fails NotRigid {
 
 // Removes each of the faded struts in turn, unless a load needs it, it's needed as a brace, or
 // `is_acceptable` rejects the struts that would be left. Whole runs are tried at once, since most
-// can go.
-pub fn Skeleton.prune(edit self, faded: [Int], is_acceptable: fn([Bool]) -> Bool) {
+// can go. The struts in `kept` faded earlier, and only go with a joint of a braced skeleton.
+pub fn Skeleton.prune(
+  edit self,
+  faded: [Int],
+  is_acceptable: fn([Bool]) -> Bool,
+  kept: [Int] = [],
+) {
   proved require every strut in faded { 0 <= strut < @is_alive.size }
+  proved require every strut in kept { 0 <= strut < @is_alive.size }
 
   claim identical(@lattice, old @lattice) and identical(@demands, old @demands)
   claim @is_braced == old @is_braced
 
   // Only faded struts are removed, and none comes back.
   claim every strut, alive in @is_alive {
-    alive == (old @is_alive)[strut] or (not alive and faded.has(strut))
+    alive == (old @is_alive)[strut]
+      or (not alive and (faded.has(strut) or (@is_braced and kept.has(strut))))
   }
 
-  var done = 0, stride = faded.size
-  while done < faded.size {
-    invariant stride >= 1 or done >= faded.size
-    decreases (faded.size - done, stride)
+  var is_faded = List.filled(@is_alive.size, false)
+  for strut in faded { is_faded[strut] = true }
+  var cuts = List<List<Int>>()
+  if @is_braced {
+    // Joints go first, while there are still struts to spare that can brace the rest.
+    is_new = copy is_faded
+    for strut in kept { is_faded[strut] = true }
+    cuts = faded_joints(@lattice, @is_alive, is_faded)
+    cuts.retain(struts => struts.any(strut => is_new[strut]))
+  }
 
-    run = faded[done..].first_items(stride)
-    var survivors = copy @is_alive
-    for strut in run { survivors[strut] = false }
-    stands = not @is_braced or unbraced_joints(@lattice, survivors).is_empty()
-    if stands and meets_demands(@lattice, survivors, @demands) and is_acceptable(survivors) {
-      // Without this, the proof depends on a long search.
-      proof demands_suffice(@lattice, survivors, @demands)
+  for strut in faded { cuts.push([strut]) }
+
+  var done = 0, stride = cuts.size
+  while done < cuts.size {
+    invariant stride >= 1 or done >= cuts.size
+    decreases (cuts.size - done, stride)
+
+    run = cuts[done..].first_items(stride)
+    if @without(run, is_faded) is some(survivors) and is_acceptable(survivors) {
       @is_alive = survivors
       done += run.size
       stride = 2 * run.size
@@ -106,6 +121,37 @@ pub fn Skeleton.prune(edit self, faded: [Int], is_acceptable: fn([Bool]) -> Bool
       stride = run.size / 2
     }
   }
+}
+
+// Returns the struts that the cuts would leave, or none if those wouldn't stand.
+fn Skeleton.without(self, cuts: [List<Int>], is_faded: [Bool]) -> List<Bool>? {
+  proved require is_faded.size == @is_alive.size
+  proved require every struts in cuts {
+    every strut in struts { 0 <= strut < is_faded.size and is_faded[strut] }
+  }
+
+  claim if result is some(left) {
+    left.size == @is_alive.size
+      and meets_demands(@lattice, left, @demands)
+      and supports_every_load(@lattice, left)
+      and if @is_braced { is_rigid(@lattice, left) }
+  }
+
+  claim if result is some(left) {
+    every strut, alive in left { alive == @is_alive[strut] or (not alive and is_faded[strut]) }
+  }
+
+  var left = copy @is_alive
+  for struts in cuts {
+    for strut in struts { left[strut] = false }
+  }
+
+  if @is_braced { left = try rigid_part(@lattice, left, is_faded) }
+  if not meets_demands(@lattice, left, @demands) { return none }
+
+  // Without this, the proof depends on a long search.
+  proof demands_suffice(@lattice, left, @demands)
+  left
 }
 
 fn whole_shape(lattice: Lattice) -> Shape {

@@ -1,5 +1,5 @@
 import random
-import ./lattice { Support }
+import ./lattice { Strut, Support, Vector }
 import ./model { Balanceable }
 import ./samples { bracket, cantilever, load, random_gappy, random_rigid, see_saw, sketch }
 
@@ -173,4 +173,29 @@ test "however light a load is, struts take it to a support or to a heavier load"
     expect Balanceable(lattice, skeleton.is_alive).has(lattice, tier)
     lattice.supports += tier.map(one => Support { joint: one.joint })
   }
+}
+
+test "a braced joint goes once all its struts have faded, even if some were kept before" {
+  var lattice = bracket()
+  lattice.joints.push(Vector { x: 4.0, y: 3.0 })
+  lattice.struts += [Strut { from: 1, to: 3 }, Strut { from: 2, to: 3 }]
+  var skeleton = Skeleton(lattice)
+  skeleton.brace()
+  skeleton.prune([2], _ => true)
+  skeleton.prune([], _ => true, kept: [2, 3])
+  expect skeleton.is_alive == [true, true, true, true]
+  skeleton.prune([3], _ => true, kept: [2])
+  expect skeleton.is_alive == [true, true, false, false]
+}
+
+test "a braced skeleton stays rigid, and keeps no faded strut or joint that could go" (seed: u32) {
+  var rng = random.new(seed)
+  lattice = random_rigid(edit rng)
+  var faded = List.filled_by(lattice.struts.size, strut => strut).filter(_ => rng.chance(0.9))
+  rng.shuffle(edit faded)
+  var skeleton = Skeleton(lattice)
+  skeleton.brace()
+  skeleton.prune(faded, _ => true)
+  expect model.stands_braced(lattice, skeleton.is_alive)
+  expect model.spare_parts(lattice, skeleton.is_alive, faded) == []
 }

@@ -1,7 +1,7 @@
 // Braced frames, as a user sees them.
 import random
-import struts { Fraction, Frame, Growth, Lattice, Loose, Strut, Vector, grow }
-import ../src/model { Balanceable }
+import struts { Fraction, Frame, Growth, Lattice, Loose, Strut, Support, Vector, grow }
+import ../src/model
 import ../src/samples { load, random_gappy, random_rigid, see_saw, sketch }
 
 fn shares(frame: Frame) -> List<(Int, Int)> {
@@ -28,6 +28,38 @@ test "a brace that isn't needed goes" {
   var lattice = post()
   lattice.struts += [Strut { from: 1, to: 2 }, Strut { from: 0, to: 1 }]
   expect grow(lattice, 1000, max_rounds: 1, bracing: 0.1).members.size == 2
+}
+
+// The post, with a joint beside its top that's held by struts 2 and 3.
+fn post_with_ledge() -> Lattice {
+  var lattice = post()
+  lattice.joints.push(Vector { x: 3.0, y: 4.0 })
+  lattice.struts += [Strut { from: 2, to: 3 }, Strut { from: 1, to: 3 }]
+  lattice
+}
+
+fn struts_of(frame: Frame) -> List<Int> { frame.members.map(member => member.strut) }
+
+test "an idle joint goes with its struts" {
+  expect struts_of(grow_checked(post_with_ledge(), 1000, 0.1)) == [0, 1]
+}
+
+test "a slight load keeps its joint, and that's braced" {
+  var lattice = post_with_ledge()
+  lattice.load_sets.push([load(3, 0.0, -1e-12)])
+  expect struts_of(grow_checked(lattice, 1000, 0.1)) == [0, 1, 2, 3]
+  expect struts_of(grow(lattice, 1000)) == [0, 3]
+}
+
+test "a long idle limb goes in one round, though a joint beside it has to stay as a brace" {
+  // The weight is on a post at the wall. The rest of the boom only braces that.
+  var boom = Lattice.grid(60, 2, 1)
+  boom.struts.retain(strut => (strut.from, strut.to) != (1, 60))
+  boom.supports = [Support { joint: 0 }, Support { joint: 1 }]
+  boom.load_sets = [[load(60, 0.0, -1.0)]]
+  frame = grow(boom, 1_000_000, max_rounds: 1, bracing: 0.1)
+  ends = frame.members.map(member => (member.from, member.to))
+  expect ends == [(0, 60), (0, 61), (1, 61), (60, 61)]
 }
 
 // A post with no brace, and a joint that has no struts.
@@ -68,12 +100,7 @@ fn grow_checked(
   loop {
     frame = growth.frame
     is_alive = presence(lattice, frame)
-    if is_alive != was_alive {
-      expect model.unbraced_joints(lattice, is_alive) == []
-      balanceable = Balanceable(lattice, is_alive)
-      expect lattice.load_sets.all(loads => loads.all(one => balanceable.has(lattice, [one])))
-    }
-
+    expect is_alive == was_alive or model.stands_braced(lattice, is_alive)
     expect frame.members.sum(member => member.units) == budget
     if frame.is_settled() { return frame }
     expect frame.history.size <= 2000
