@@ -109,8 +109,9 @@ pub fn Growth.new(
   }
 
   if lattice.first_flaw() is some(flaw) { fail :flawed(flaw) }
-  bids = List.filled_by(lattice.struts.size, strut => Bid { strut, work: lattice.length(strut) })
-  if not bids.all(bid => bid.work.is_finite()) { fail :beyond_precision }
+  struts = List.filled_by(lattice.struts.size, strut => strut)
+  lengths = struts.map(strut => lattice.length(strut))
+  if not lengths.all(length => length.is_finite()) { fail :beyond_precision }
   var skeleton = Skeleton(lattice) catch loose { fail :loose(loose) }
   if not has_work(lattice) { fail :nothing_to_carry }
   if budget < lattice.struts.size { fail :budget_too_small(lattice.struts.size) }
@@ -118,7 +119,7 @@ pub fn Growth.new(
     skeleton.brace() catch refused { fail :not_rigid(refused.free_joints) }
   }
 
-  members = build(lattice, budget, bids)
+  members = build(lattice, budget, struts, lengths)
   stage = measure(lattice, members) else fail :beyond_precision
   Growth { budget, bracing, frame: Frame { members, history: [stage] }, skeleton, fade_below }
 }
@@ -153,8 +154,8 @@ pub fn Growth.step(edit self) fails Refusal {
   )
 
   survivors = @survivors(skeleton.is_alive) else fail :beyond_precision
-  bids = survivors.map(member => Bid { strut: member.strut, work: work_of(member) })
-  members = build(skeleton.lattice, @budget, bids)
+  struts = survivors.map(member => member.strut)
+  members = build(skeleton.lattice, @budget, struts, survivors.map(work_of))
   stage = measure(skeleton.lattice, members) else fail :beyond_precision
 
   // This carries the skeleton's rules about support and rigidity over to the members.
@@ -228,40 +229,21 @@ fn Growth.survivors(self, is_alive: [Bool]) -> List<Member>? {
   solve_members(@skeleton.lattice, struts, living.map(member => member.units))
 }
 
-// A strut's call on the budget.
-type Bid { strut: Int, work: F64 }
-
-type Share { strut: Int, units: Int }
-
-fn build(lattice: Lattice, budget: Int, bids: [Bid]) -> List<Member> fails Refusal {
-  proved require lattice.has_its_joints(), bids.size <= budget
-  proved require every bid in bids { 0 <= bid.strut < lattice.struts.size }
-  proved require every j in 0..bids.size {
-    every i in 0..j { bids[i].strut != bids[j].strut }
-  }
-
-  claim if succeeds { spends_exactly(result, budget) and are_in_order(result) }
-  claim if succeeds { are_solved(lattice, result) }
-  claim if succeeds {
-    every member in result {
-      member.is_of(lattice) and any bid in bids { bid.strut == member.strut }
-    }
-  }
+// Makes a member of each strut, with its share of the budget.
+fn build(lattice: Lattice, budget: Int, struts: [Int], work: [F64]) -> List<Member> fails Refusal {
+  proved require lattice.has_its_joints(), work.size == struts.size <= budget
+  proved require every strut in struts { 0 <= strut < lattice.struts.size }
 
   claim if succeeds {
-    every bid in bids { has_strut(result, bid.strut) }
+    spends_exactly(result, budget) and are_solved(lattice, result)
   }
 
-  rising = bids.sorted_by(bid => bid.work)
-  if not 0.0 < math.sum_of(rising, bid => bid.work) < F64.infinity() { fail :beyond_precision }
-  units = material.share_out(budget, rising.map(bid => bid.work)) else fail :beyond_precision
-  unordered = List.filled_by(rising.size, at => Share { strut: rising[at].strut, units: units[at] })
-  prove unordered.map(share => share.units) == units
-  prove unordered.sum(share => share.units) == budget
-  prove every share in unordered { share.units >= 1 }
-  shares = unordered.sorted_by(share => share.strut)
-  prove shares.sum(share => share.units) == budget
-  prove every share in shares { share.units >= 1 }
-  solve_members(lattice, shares.map(share => share.strut), shares.map(share => share.units))
-    else fail :beyond_precision
+  claim if succeeds { result.map(member => member.strut) == struts }
+  claim if succeeds {
+    every member in result { member.is_of(lattice) }
+  }
+
+  if not 0.0 < math.sum(work) < F64.infinity() { fail :beyond_precision }
+  units = material.share_out(budget, work) else fail :beyond_precision
+  solve_members(lattice, struts, units) else fail :beyond_precision
 }

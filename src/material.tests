@@ -1,5 +1,6 @@
 expect share_out(700, [1.0, 2.0, 4.0]) == [100, 200, 400]
 expect share_out(11, [1.0, 1.0, 1.0]) == [3, 4, 4]
+expect share_out(11, [2.0, 1.0, 1.0]) == [6, 2, 3]
 expect share_out(10, [0.0, 0.0, 5.0]) == [1, 1, 8]
 expect share_out(3, [9.0, 0.0, 1.0]) == [1, 1, 1]
 expect share_out(Int.max_value(), [1e-300, 1e-300]) == [(1 << 62) - 1, 1 << 62]
