@@ -31,7 +31,8 @@ pub type Loose = support.Loose
 
 // Grows a frame from `budget` units of material, until it settles or `max_rounds` have passed. A
 // strut fades once its effort is less than `fade_below` of the average member's. With `bracing`,
-// the frame stays rigid. To watch the rounds, use a Growth.
+// the frame stays rigid, and that fraction of the budget is spread by length, as the least that
+// each member gets. To watch the rounds, use a Growth.
 pub fn grow(
   lattice: Lattice,
   budget: Int,
@@ -55,6 +56,7 @@ pub fn grow(
 
   claim if succeeds { growing.are_enough(lattice, result.members) }
   claim if succeeds and bracing is not none { growing.are_rigid(lattice, result.members) }
+  claim if succeeds { growing.have_least_shares(result.members, budget, bracing) }
   claim if succeeds { result.is_settled() or result.history.size == max_rounds + 1 }
 
   var growth = Growth(lattice, budget, fade_below, bracing)

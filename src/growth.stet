@@ -57,6 +57,7 @@ pub type Growth {
   claim are_enough(@skeleton.lattice, @frame.members)
   claim @skeleton.is_braced == (@bracing is not none)
   claim if @bracing is not none { are_rigid(@skeleton.lattice, @frame.members) }
+  claim have_least_shares(@frame.members, @budget, @bracing)
 
 // The rule about support holds of the members' struts.
 pub spec fn are_enough(lattice: Lattice, members: [Member]) -> Bool {
@@ -66,6 +67,14 @@ pub spec fn are_enough(lattice: Lattice, members: [Member]) -> Bool {
 // No joint at which a member ends moves freely.
 pub spec fn are_rigid(lattice: Lattice, members: [Member]) -> Bool {
   is_rigid(lattice, presence(members, lattice.struts.size))
+}
+
+// If there's bracing, each member has its least share, where the budget allows.
+pub spec fn have_least_shares(members: [Member], budget: Int, bracing: Fraction?) -> Bool {
+  (shares, lengths) = (members.map(member => member.units), members.map(member => member.length))
+  if bracing is some(fraction) {
+    material.give_least_shares(shares, budget, lengths, fraction)
+  }
 }
 
 spec fn presence(members: [Member], strut_count: Int) -> [Bool] {
@@ -80,7 +89,8 @@ spec fn spends_exactly(members: [Member], budget: Int) -> Bool {
 }
 
 // Starts with every strut equally thick. A strut will fade once its effort is less than
-// `fade_below` of the average member's. With `bracing`, the frame stays rigid.
+// `fade_below` of the average member's. With `bracing`, the frame stays rigid, and that fraction of
+// the budget is spread by length, as the least that each member gets.
 pub fn Growth.new(
   lattice: Lattice,
   budget: Int,
@@ -119,7 +129,7 @@ pub fn Growth.new(
     skeleton.brace() catch refused { fail :not_rigid(refused.free_joints) }
   }
 
-  members = build(lattice, budget, struts, lengths)
+  members = build(lattice, budget, bracing, struts, lengths)
   stage = measure(lattice, members) else fail :beyond_precision
   Growth { budget, bracing, frame: Frame { members, history: [stage] }, skeleton, fade_below }
 }
@@ -155,7 +165,7 @@ pub fn Growth.step(edit self) fails Refusal {
 
   survivors = @survivors(skeleton.is_alive) else fail :beyond_precision
   struts = survivors.map(member => member.strut)
-  members = build(skeleton.lattice, @budget, struts, survivors.map(work_of))
+  members = build(skeleton.lattice, @budget, @bracing, struts, survivors.map(work_of))
   stage = measure(skeleton.lattice, members) else fail :beyond_precision
 
   // This carries the skeleton's rules about support and rigidity over to the members.
@@ -230,7 +240,13 @@ fn Growth.survivors(self, is_alive: [Bool]) -> List<Member>? {
 }
 
 // Makes a member of each strut, with its share of the budget.
-fn build(lattice: Lattice, budget: Int, struts: [Int], work: [F64]) -> List<Member> fails Refusal {
+fn build(
+  lattice: Lattice,
+  budget: Int,
+  bracing: Fraction?,
+  struts: [Int],
+  work: [F64],
+) -> List<Member> fails Refusal {
   proved require lattice.has_its_joints(), work.size == struts.size <= budget
   proved require every strut in struts { 0 <= strut < lattice.struts.size }
 
@@ -238,12 +254,19 @@ fn build(lattice: Lattice, budget: Int, struts: [Int], work: [F64]) -> List<Memb
     spends_exactly(result, budget) and are_solved(lattice, result)
   }
 
+  claim if succeeds { have_least_shares(result, budget, bracing) }
   claim if succeeds { result.map(member => member.strut) == struts }
   claim if succeeds {
     every member in result { member.is_of(lattice) }
   }
 
   if not 0.0 < math.sum(work) < F64.infinity() { fail :beyond_precision }
-  units = material.share_out(budget, work) else fail :beyond_precision
+  shares = if bracing is some(fraction) {
+    material.share_braced(budget, work, struts.map(strut => lattice.length(strut)), fraction)
+  } else {
+    material.share_out(budget, work)
+  }
+
+  units = shares else fail :beyond_precision
   solve_members(lattice, struts, units) else fail :beyond_precision
 }

@@ -1,8 +1,13 @@
 // Shares out the budget in whole units.
+import math
 
 // The hardest worker's weight. No strut weighs less than 1, so that however large the budget is,
 // the thinnest strut is never too slight for the solver to notice beside the thickest.
 const full_weight = 1 << 32
+
+// A least share is raised by this before it's rounded down, so that one that's really a whole
+// number doesn't lose a unit to the floats' rounding.
+const rounding_allowance = 1.0 + 1e-14
 
 type Positive = Int where it >= 1
 
@@ -19,6 +24,64 @@ pub fn share_out(budget: Int, work: [F64]) -> List<Int>? {
   claim if result is some(shares) { shares.size == work.size and spend(shares, budget) }
 
   share_above(budget, work, List.filled(work.size, 1))
+}
+
+// Gives each strut its least share. Those that earn more share the rest as in `share_out`.
+pub fn share_braced(budget: Int, work: [F64], lengths: [F64], bracing: F64) -> List<Int>? {
+  require work.size == lengths.size, work.size <= budget
+
+  claim if result is some(shares) { shares.size == work.size and spend(shares, budget) }
+  claim if result is some(shares) { give_least_shares(shares, budget, lengths, bracing) }
+
+  if work.is_empty() { return none }
+  least = least_shares(budget, lengths, bracing)
+  if least.sum(units => i128(units)) > budget {
+    // One unit each comes first, so the least shares are scaled down to fit.
+    bids = List.filled_by(least.size, at => Bid { at, least: 1, weight: least[at] })
+    return divide(budget, bids.sorted_by(bid => bid.weight))
+  }
+
+  share_above(budget, work_of_earners(budget, work, least), least)
+}
+
+// Each strut's least share by its length, or one unit if that's more.
+pub fn least_shares(budget: Int, lengths: [F64], bracing: F64) -> List<Int> {
+  require budget >= 1
+
+  claim result.size == lengths.size and every units in result { units >= 1 }
+
+  total = math.sum(lengths)
+  lengths.map(length => {
+    (bracing * F64(budget) * (length / total) * rounding_allowance).to_int_clamped(1, budget)
+  })
+}
+
+// Returns the work, with zero for each strut that earns less than its least share. Those are then
+// served first, and leave the rest to be shared in proportion.
+fn work_of_earners(budget: Int, work: [F64], least: [Int]) -> List<F64> {
+  proved require least.size == work.size
+  claim result.size == work.size
+
+  // A strut that joins the earners brings its least share into their pool.
+  var earning = List.filled(work.size, 0.0), pooled_work = 0.0
+  var pool = F64(i128(budget) - least.sum(units => i128(units)))
+  for at in List.filled_by(work.size, at => at).sorted_by(at => -work[at] / F64(least[at])) {
+    pooled_work += work[at]
+    pool += F64(least[at])
+    if work[at] / pooled_work * pool < F64(least[at]) { break }
+    earning[at] = work[at]
+  }
+
+  earning
+}
+
+// Each strut has its least share, unless the budget can't cover those and a unit for each.
+pub spec fn give_least_shares(shares: [Int], budget: Int, lengths: [F64], bracing: F64) -> Bool {
+  1 <= budget <= Int.max_value()
+    and shares.size == lengths.size <= 1 << 48
+    and if least_shares(budget, lengths, bracing) returns least and least.sum() <= budget {
+      every at, units in shares { units >= least[at] }
+    }
 }
 
 pub spec fn spend(shares: [Int], budget: Int) -> Bool {

@@ -183,3 +183,26 @@ pub fn spare_parts(lattice: Lattice, is_alive: [Bool], idle: [Int]) -> List<List
       }))
   })
 }
+
+// Each member's least share, or one unit if that's more, for the members of these lengths.
+pub fn least_shares(budget: Int, lengths: [F64], bracing: F64) -> List<F64> {
+  lengths.map(one => max(1.0, (bracing * F64(budget) * one / math.sum(lengths) + 1e-9).floor()))
+}
+
+// The shares before they're rounded. Whoever earns less than their least share gets just that, and
+// the others share the rest again, until none is short.
+pub fn braced_shares(budget: Int, work: [F64], least: [F64]) -> List<F64> {
+  var earners = List.filled_by(work.size, at => at)
+  loop {
+    rest = F64(budget) - math.sum(least) + math.sum_of(earners, at => least[at])
+    rate = rest / math.sum_of(earners, at => work[at])
+    short = earners.find_where(at => rate * work[at] < least[at])
+      else return List.filled_by(work.size, at => if earners.has(at) {
+        rate * work[at]
+      } else {
+        least[at]
+      })
+
+    _ = earners.remove(short)
+  }
+}

@@ -1,12 +1,17 @@
 // Braced frames, as a user sees them.
+import math
 import random
 import struts { Fraction, Frame, Growth, Lattice, Loose, Strut, Support, Vector, grow }
 import ../src/model
-import ../src/samples { load, random_gappy, random_rigid, see_saw, sketch }
+import ../src/samples { are_near, load, random_gappy, random_rigid, see_saw, sketch }
 
 fn shares(frame: Frame) -> List<(Int, Int)> {
   frame.members.map(member => (member.strut, member.units))
 }
+
+fn tensions(frame: Frame) -> List<F64> { frame.members.map(member => member.tensions[0]) }
+
+fn last_stiffness(frame: Frame) -> F64 { frame.history[frame.history.size - 1].stiffness }
 
 fn presence(lattice: Lattice, frame: Frame) -> List<Bool> {
   var is_alive = lattice.struts.map(_ => false)
@@ -22,6 +27,28 @@ fn post() -> Lattice {
 test "a post only keeps its brace if it's asked to" {
   expect shares(grow(post(), 1000)) == [(0, 1000)]
   expect shares(grow(post(), 1000, bracing: 0.0)) == [(0, 999), (1, 1)]
+}
+
+test "an idle brace has its least share, and the post has the rest" {
+  frame = grow_checked(post(), 1000, 0.1)
+  expect shares(frame) == [(0, 945), (1, 55)] and are_near(tensions(frame), [-1.0, 0.0])
+  expect last_stiffness(frame).is_near(59.0625, 1e-9)
+}
+
+test "a straight run is braced at each joint" {
+  joints = [(0.0, 0.0), (0.0, 4.0), (0.0, 8.0), (3.0, 4.0)]
+  lattice = sketch(joints, [(0, 1), (1, 2), (3, 1), (3, 2)], [0, 3], [load(2, 0.0, -1.0)])
+  frame = grow_checked(lattice, 1610, 0.25)
+  expect shares(frame) == [(0, 705), (1, 705), (2, 75), (3, 125)]
+  expect are_near(tensions(frame), [-1.0, -1.0, 0.0, 0.0])
+  expect last_stiffness(frame).is_near(22.03125, 1e-9)
+}
+
+test "in a tight budget, one unit for each strut comes before the least shares" {
+  var lattice = post()
+  lattice.joints[1].x = 30.0
+  lattice.struts.push(lattice.struts[0])
+  expect shares(Growth(lattice, 3, bracing: 1.0).frame) == [(0, 1), (1, 1), (2, 1)]
 }
 
 test "a brace that isn't needed goes" {
@@ -41,7 +68,7 @@ fn post_with_ledge() -> Lattice {
 fn struts_of(frame: Frame) -> List<Int> { frame.members.map(member => member.strut) }
 
 test "an idle joint goes with its struts" {
-  expect struts_of(grow_checked(post_with_ledge(), 1000, 0.1)) == [0, 1]
+  expect shares(grow_checked(post_with_ledge(), 1000, 0.1)) == [(0, 945), (1, 55)]
 }
 
 test "a slight load keeps its joint, and that's braced" {
@@ -102,6 +129,11 @@ fn grow_checked(
     is_alive = presence(lattice, frame)
     expect is_alive == was_alive or model.stands_braced(lattice, is_alive)
     expect frame.members.sum(member => member.units) == budget
+    least = model.least_shares(budget, frame.members.map(member => member.length), bracing)
+    if math.sum(least) <= F64(budget) {
+      for at, member in frame.members { expect F64(member.units) >= least[at] }
+    }
+
     if frame.is_settled() { return frame }
     expect frame.history.size <= 2000
     was_alive = is_alive
