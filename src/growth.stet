@@ -153,9 +153,10 @@ pub fn Growth.step(edit self) fails Refusal {
   // A strut that has been pruned never comes back.
   claim every member in @frame.members { has_strut(old @frame.members, member.strut) }
 
-  faded = @faded_members()
-  due = faded.filter(member => @is_due(member))
-  kept = faded.filter(member => not @is_due(member))
+  is_clear_out = @is_clearing_out()
+  faded = @faded_members(is_clear_out)
+  due = faded.filter(member => is_clear_out or @is_due(member))
+  kept = faded.filter(member => not (is_clear_out or @is_due(member)))
   var skeleton = @skeleton
   skeleton.prune(
     due.map(member => member.strut),
@@ -181,24 +182,39 @@ pub fn Growth.step(edit self) fails Refusal {
 // present forces.
 fn work_of(member: Member) -> F64 { member.effort() * member.length }
 
+// A brace's least share keeps it working a little, so it may never fade in the usual way. And a
+// brace may outlive the joint that it was kept for. So now and then, a braced frame clears out
+// both. If it did that in every round, the best braces would be gone before they were needed.
+fn Growth.is_clearing_out(self) -> Bool {
+  @bracing is not none and @frame.is_before_tenth_quiet_round()
+}
+
 // Returns the members that have faded, idlest first, so that where a load needs one of several, the
-// best of them is kept.
-fn Growth.faded_members(self) -> List<Member> {
+// best of them is kept. A clear-out puts the longest first, so that the braces stay close. It
+// leaves equal lengths in the lattice's order, so that the braces tend to stay on one side.
+fn Growth.faded_members(self, is_clear_out: Bool) -> List<Member> {
   claim every member in result { member.is_of(@skeleton.lattice) }
 
   members = @frame.members
   average_effort = math.sum_of(members, member => member.effort()) / F64(members.size)
   work_per_unit = math.sum_of(members, work_of) / F64(@budget)
-  faded = members.filter(member => {
-    // A strut that doesn't earn a unit has faded too, unless it's only short, and works hard.
-    limit = if work_of(member) < work_per_unit { 1.0 } else { @fade_below }
-    member.effort() < limit * average_effort
-  })
+  to_earn = if is_clear_out and @bracing is some(fraction) {
+    material.least_shares(@budget, members.map(member => member.length), fraction)
+  } else {
+    List.filled(members.size, 1)
+  }
 
-  faded.sorted_by(member => member.effort())
+  var faded = List<Member>()
+  for at, member in members {
+    // A strut that doesn't earn its units has faded too, unless it's only short, and works hard.
+    limit = if work_of(member) < work_per_unit * F64(to_earn[at]) { 1.0 } else { @fade_below }
+    if member.effort() < limit * average_effort { faded.push(member) }
+  }
+
+  faded.sorted_by(member => if is_clear_out { -member.length } else { member.effort() })
 }
 
-// Says whether a faded member is worth trying.
+// Says whether a faded member is worth trying, outside a clear-out.
 fn Growth.is_due(self, member: Member) -> Bool {
   earlier = @faded_at.get(member.strut) else return true
   member.effort() < earlier / 2.0

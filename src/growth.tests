@@ -71,3 +71,12 @@ test "a strut that works hard hasn't faded just because it's too short to earn a
   var growth = Growth(sketch(joints, struts, [0], [load(2, 1.0, 0.0)]), 102)
   expect growth.struts_after_step() == [0, 1, 2, 3, 4, 5]
 }
+
+test "a member that doesn't earn its least share fades in the tenth round, and no sooner" {
+  // Strut 2 is a long twin of strut 0. Its least share keeps it well above 2% of the average.
+  joints = [(0.0, 0.0), (0.0, 1.0), (1.0, 0.0), (0.0, 2.0)]
+  lattice = sketch(joints, [(0, 1), (0, 2), (0, 3)], [1, 2, 3], [load(0, 0.0, -1.0)])
+  var growth = Growth(lattice, 1_000_000, bracing: 0.2)
+  for _ in 0..9 { expect growth.struts_after_step() == [0, 1, 2] }
+  expect growth.struts_after_step() == [0, 1]
+}

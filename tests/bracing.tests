@@ -89,6 +89,40 @@ test "a long idle limb goes in one round, though a joint beside it has to stay a
   expect ends == [(0, 60), (0, 61), (1, 61), (60, 61)]
 }
 
+test "a brace goes once the joint that it was kept for has gone" {
+  // The weight hangs from joint 0. Joint 2 is on a slower way down, which withers. Joint 3 only
+  // holds joint 2 in line, so its struts are idle from the start.
+  joints = [(0.0, 0.0), (0.0, 1.0), (0.0, -1.0), (1.0, -1.0), (0.0, -2.0), (1.0, 0.0), (2.0, -2.0)]
+  struts = [(0, 1), (0, 5), (0, 2), (2, 4), (2, 3), (3, 5), (3, 6), (0, 1)]
+  lattice = sketch(joints, struts, [1, 4, 5, 6], [load(0, 0.0, -1.0)])
+  bracing = each(0.0, 0.1)
+  expect grow(lattice, 100_000, max_rounds: 2, bracing: bracing).members.size == 8
+  expect struts_of(grow_checked(lattice, 100_000, bracing)) == [0, 1, 7]
+}
+
+// These two are too large for the textbook, so test/braced.stet checks their rounds.
+test "a tower needs a few braces, and keeps most of its stiffness" {
+  var tower = Lattice.grid(9, 15)
+  tower.supports = List.filled_by(9, joint => Support { joint })
+  tower.load_sets = [[load(130, 0.0, -1.0)]]
+  unbraced = grow(tower, 1_000_000)
+  expect unbraced.members.size == 14 and last_stiffness(unbraced).is_near(5102.0, 0.5)
+  braced = grow(tower, 1_000_000, bracing: 0.1)
+  expect braced.is_settled() and braced.members.size <= 70
+  expect last_stiffness(braced) >= 0.85 * last_stiffness(unbraced)
+}
+
+test "a bridge needs a few braces, and keeps most of its stiffness" {
+  var bridge = Lattice.grid(21, 8)
+  bridge.supports = [Support { joint: 0 }, Support { joint: 20, hold: :rolls_along_x }]
+  bridge.load_sets = [List.filled_by(19, at => load(at + 1, 0.0, -1.0))]
+  unbraced = grow(bridge, 1_000_000)
+  expect unbraced.members.size == 196 and last_stiffness(unbraced).is_near(110.9, 0.05)
+  braced = grow(bridge, 1_000_000, bracing: 0.1)
+  expect braced.is_settled() and braced.members.size <= 300
+  expect last_stiffness(braced) >= 0.9 * last_stiffness(unbraced)
+}
+
 // A post with no brace, and a joint that has no struts.
 fn bare_post() -> Lattice {
   var lattice = post()
@@ -116,7 +150,8 @@ test "the other refusals come before the one for a lattice that isn't rigid" {
   expect grow(bare_post(), 0, bracing: 0.1) fails :budget_too_small(1)
 }
 
-// Steps until the frame settles, and checks every round by the textbook.
+// Steps until the frame settles, and checks every round by the textbook. In the end, nothing that
+// carries no force may be left to spare.
 fn grow_checked(
   lattice: Lattice,
   budget: Int,
@@ -134,7 +169,12 @@ fn grow_checked(
       for at, member in frame.members { expect F64(member.units) >= least[at] }
     }
 
-    if frame.is_settled() { return frame }
+    if frame.is_settled() {
+      idle = frame.members.filter(member => member.effort() < 1e-13).map(member => member.strut)
+      expect model.spare_parts(lattice, is_alive, idle) == []
+      return frame
+    }
+
     expect frame.history.size <= 2000
     was_alive = is_alive
     growth.step()

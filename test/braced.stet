@@ -1,0 +1,115 @@
+// Grows braced frames of up to 200 joints, as a user would. Their joints are at whole numbers, so
+// rigidity can be checked exactly, with no floats.
+import struts { Growth, Lattice, Load, Member, Support, Vector }
+
+const budget = 1_000_000
+const prime = 1_000_000_007
+
+fn weight(joint: Int) -> Load { Load { joint, force: Vector { x: 0.0, y: -1.0 } } }
+
+fn tower(columns: Size, rows: Size) -> Lattice {
+  supports = List.filled_by(columns, joint => Support { joint })
+  top = (rows - 1) * columns + columns / 2
+  Lattice { ..Lattice.grid(columns, rows), supports, load_sets: [[weight(top)]] }
+}
+
+fn bridge(columns: Size, rows: Size) -> Lattice {
+  var lattice = Lattice.grid(columns, rows)
+  lattice.supports = [Support { joint: 0 }, Support { joint: columns - 1, hold: :rolls_along_x }]
+  lattice.load_sets = [List.filled_by(columns - 2, at => weight(at + 1))]
+  lattice
+}
+
+// Each member and each support is an equation on how the joints move. The frame is rigid if those
+// fix both coordinates of every joint that it uses. Working modulo a prime can only lose equations.
+fn is_rigid(lattice: Lattice, members: [Member]) -> Bool {
+  size = 2 * lattice.joints.size
+  var pivots = Map<Int, List<Int>>()
+  for support in lattice.supports {
+    for axis, is_held in [support.hold.holds_x, support.hold.holds_y] {
+      held = 2 * support.joint + axis
+      if is_held {
+        pivots[held] = List.filled_by(size, at => if at == held { 1 } else { 0 })
+      }
+    }
+  }
+
+  for member in members {
+    span = lattice.joints[member.to] - lattice.joints[member.from]
+    var row = List.filled(size, 0)
+    for axis, part in [span.x, span.y] {
+      whole = part.to_int() else panic("a span is a small number")
+      (row[2 * member.to + axis], row[2 * member.from + axis]) = (whole, -whole)
+    }
+
+    add_equation(edit pivots, row)
+  }
+
+  members.all(member => {
+    [member.from, member.to].all(joint => pivots.has(2 * joint) and pivots.has(2 * joint + 1))
+  })
+}
+
+// One step of Gaussian elimination. Each pivot row is kept under the column that it starts at.
+fn add_equation(edit pivots: Map<Int, List<Int>>, take row: List<Int>) {
+  for column in 0..row.size {
+    lead = row[column]
+    if lead == 0 { continue }
+    pivot = pivots.get(column) else {
+      pivots[column] = row
+      return
+    }
+
+    for at in column..row.size {
+      row[at] = (row[at] * pivot[column] - pivot[at] * lead) % prime
+    }
+  }
+}
+
+fn check(name: Str, lattice: Lattice) {
+  var growth = Growth(lattice, budget, bracing: 0.1), checked_size = 0, growing = 0s
+  loop {
+    members = growth.frame.members
+    if members.size != checked_size and not is_rigid(lattice, members) { panic("it isn't rigid") }
+    checked_size = members.size
+    if growth.frame.is_settled() { break }
+    if growth.frame.history.size > 2000 { panic("it didn't settle") }
+    start = Clock.monotonic()
+    growth.step()
+    growing += Clock.monotonic() - start
+  }
+
+  members = growth.frame.members
+  for idle in members.filter(is_idle) {
+    if is_rigid(lattice, members.filter(member => member.strut != idle.strut)) {
+      panic("an idle strut could have gone")
+    }
+  }
+
+  for joint in 0..lattice.joints.size {
+    own = members.filter(member => ends_at(member, joint))
+    rest = members.filter(member => not ends_at(member, joint))
+    if not own.is_empty() and own.all(is_idle) and is_rigid(lattice, rest) {
+      panic("an idle joint could have gone")
+    }
+  }
+
+  Console.print("{name} has {members.size} members, and took {growing.ms()} ms")
+  if growing > 10s { panic("growth was too slow") }
+}
+
+fn is_idle(member: Member) -> Bool { member.effort() < 1e-9 }
+
+fn ends_at(member: Member, joint: Int) -> Bool { member.from == joint or member.to == joint }
+
+fn main() {
+  check("the tower", tower(9, 15))
+  check("the bridge", bridge(21, 8))
+  check("a tower of 200 joints", tower(10, 20))
+  check("a bridge of 200 joints", bridge(25, 8))
+
+  // This tries the check itself.
+  if is_rigid(tower(9, 15), struts.grow(tower(9, 15), budget).members) {
+    panic("a bare column passed as rigid")
+  }
+}
