@@ -106,6 +106,8 @@ pub fn Growth.new(
 
   claim if fails :not_rigid(joints) {
     bracing is not none
+      and budget >= lattice.struts.size
+      and supports_every_load(lattice, List.filled(lattice.struts.size, true))
       and not joints.is_empty()
       and not is_rigid(lattice, List.filled(lattice.struts.size, true))
   }

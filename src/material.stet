@@ -12,7 +12,7 @@ const rounding_allowance = 1.0 + 1e-14
 type Positive = Int where it >= 1
 
 // A strut's call on the budget. `at` is the position of its share in the answer.
-type Bid { at: Size, least: Positive, weight: Positive }
+type Bid { at: Size, work: F64 = 0.0, least: Positive, weight: Positive }
 
 // Divides the budget in proportion to `work`, giving each at least one unit. Shares are rounded
 // down, and the scraps pass on to larger ones. So a strut that's slowly withering does lose a unit,
@@ -65,7 +65,8 @@ fn work_of_earners(budget: Int, work: [F64], least: [Int]) -> List<F64> {
   // A strut that joins the earners brings its least share into their pool.
   var earning = List.filled(work.size, 0.0), pooled_work = 0.0
   var pool = F64(i128(budget) - least.sum(units => i128(units)))
-  for at in List.filled_by(work.size, at => at).sorted_by(at => -work[at] / F64(least[at])) {
+  rates = List.filled_by(work.size, at => (at, work[at] / F64(least[at])))
+  for (at, _) in rates.sorted_by(((_, rate)) => -rate) {
     pooled_work += work[at]
     pool += F64(least[at])
     if work[at] / pooled_work * pool < F64(least[at]) { break }
@@ -99,8 +100,14 @@ fn share_above(budget: Int, work: [F64], least: [Int]) -> List<Int>? {
   most = try work.max()
   var weights = List<Positive>()
   for part in work { weights.push(try weight_of(part / most)) }
-  bids = List.filled_by(work.size, at => Bid { at, least: least[at], weight: weights[at] })
-  divide(budget, bids.sorted_by(bid => work[bid.at]))
+  bids = List.filled_by(work.size, at => Bid {
+    at,
+    work: work[at],
+    least: least[at],
+    weight: weights[at],
+  })
+
+  divide(budget, bids.sorted_by(bid => bid.work))
 }
 
 fn weight_of(fraction: F64) -> Positive? {

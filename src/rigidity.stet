@@ -12,7 +12,7 @@ pub fn unbraced_joints(lattice: Lattice, is_alive: [Bool]) -> List<Int> {
   var is_used = List.filled(lattice.joints.size, false)
   for at, strut in lattice.struts {
     if not is_alive[at] { continue }
-    for joint in [strut.from, strut.to] { is_used[joint] = true }
+    (is_used[strut.from], is_used[strut.to]) = (true, true)
   }
 
   used = List.filled_by(is_used.size, joint => joint).filter(joint => is_used[joint])
@@ -31,14 +31,15 @@ pub fn unbraced_joints(lattice: Lattice, is_alive: [Bool]) -> List<Int> {
 pub fn faded_joints(lattice: Lattice, is_alive: [Bool], is_faded: [Bool]) -> List<List<Int>> {
   proved require lattice.has_its_joints(), is_alive.size == lattice.struts.size
   proved require is_faded.size == is_alive.size
-  claim every struts in result {
-    every strut in struts { 0 <= strut < is_faded.size and is_faded[strut] }
-  }
+  claim every struts in result { are_marked(struts, is_faded) }
 
   var struts_at = List.filled(lattice.joints.size, List<Int>())
   for at, strut in lattice.struts {
+    invariant every struts in struts_at { are_marked(struts, is_alive) }
+
     if not is_alive[at] { continue }
-    for joint in [strut.from, strut.to] { struts_at[joint].push(at) }
+    struts_at[strut.from].push(at)
+    struts_at[strut.to].push(at)
   }
 
   struts_at.filter(struts => not struts.is_empty() and struts.all(strut => is_faded[strut]))
@@ -49,9 +50,8 @@ pub fn faded_joints(lattice: Lattice, is_alive: [Bool], is_faded: [Bool]) -> Lis
 pub fn rigid_part(lattice: Lattice, is_alive: [Bool], is_faded: [Bool]) -> List<Bool>? {
   proved require lattice.has_its_joints(), is_alive.size == lattice.struts.size
   proved require is_faded.size == is_alive.size
-  claim if result is some(left) { left.size == is_alive.size and is_rigid(lattice, left) }
   claim if result is some(left) {
-    every strut, alive in left { alive == is_alive[strut] or (not alive and is_faded[strut]) }
+    only_lose(left, is_alive, is_faded) and is_rigid(lattice, left)
   }
 
   // Each pass but the last takes away a joint.
@@ -60,7 +60,7 @@ pub fn rigid_part(lattice: Lattice, is_alive: [Bool], is_faded: [Bool]) -> List<
     unbraced = unbraced_joints(lattice, left)
     if unbraced.is_empty() { return left }
     var is_unbraced = List.filled(lattice.joints.size, false)
-    for joint in unbraced { is_unbraced[joint] = true }
+    mark(edit is_unbraced, unbraced)
     for at, strut in lattice.struts {
       if not (left[at] and (is_unbraced[strut.from] or is_unbraced[strut.to])) { continue }
       if not is_faded[at] { return none }
@@ -71,9 +71,25 @@ pub fn rigid_part(lattice: Lattice, is_alive: [Bool], is_faded: [Bool]) -> List<
   none
 }
 
+pub fn mark(edit is_marked: [Bool], positions: [Int]) {
+  proved require every at in positions { 0 <= at < is_marked.size }
+  claim every at, marked in is_marked { marked == ((old is_marked)[at] or positions.has(at)) }
+
+  for at in positions { is_marked[at] = true }
+}
+
+pub spec fn are_marked(positions: [Int], is_marked: [Bool]) -> Bool {
+  every at in positions { 0 <= at < is_marked.size and is_marked[at] }
+}
+
+// The struts that are left are those that were alive, less some that have faded.
+pub spec fn only_lose(left: [Bool], was_alive: [Bool], is_faded: [Bool]) -> Bool {
+  left.size == was_alive.size == is_faded.size
+    and every strut, alive in left { alive == was_alive[strut] or (not alive and is_faded[strut]) }
+}
+
 // The living struts pass the test of rigidity.
 pub spec fn is_rigid(lattice: Lattice, is_alive: [Bool]) -> Bool {
-  opaque
   lattice.has_its_joints()
     and is_alive.size == lattice.struts.size
     and if unbraced_joints(lattice, is_alive) returns joints { joints.is_empty() }

@@ -1,7 +1,9 @@
 // Decides whether a set of struts supports the loads, and prunes those that aren't needed. That
 // depends only on the frame's shape, and never on how thick its struts are.
 import ./lattice { Lattice, Load, are_on_joints }
-import ./rigidity { faded_joints, is_rigid, rigid_part, unbraced_joints }
+import ./rigidity {
+  are_marked, faded_joints, is_rigid, mark, only_lose, rigid_part, unbraced_joints,
+}
 import ./springs { Shape, slight }
 
 // Loads that the frame has to be able to carry with no others on it.
@@ -84,7 +86,7 @@ pub fn Skeleton.prune(
   proved require every strut in kept { 0 <= strut < @is_alive.size }
 
   claim identical(@lattice, old @lattice) and identical(@demands, old @demands)
-  claim @is_braced == old @is_braced
+  claim @is_braced == old @is_braced and @is_alive.size == old @is_alive.size
 
   // Only faded struts are removed, and none comes back.
   claim every strut, alive in @is_alive {
@@ -93,21 +95,14 @@ pub fn Skeleton.prune(
   }
 
   var is_faded = List.filled(@is_alive.size, false)
-  for strut in faded { is_faded[strut] = true }
-  var cuts = List<List<Int>>()
-  if @is_braced {
-    // Joints go first, while there are still struts to spare that can brace the rest.
-    is_new = copy is_faded
-    for strut in kept { is_faded[strut] = true }
-    cuts = faded_joints(@lattice, @is_alive, is_faded)
-    cuts.retain(struts => struts.any(strut => is_new[strut]))
-  }
-
-  for strut in faded { cuts.push([strut]) }
-
+  mark(edit is_faded, faded)
+  if @is_braced { mark(edit is_faded, kept) }
+  cuts = @cuts(faded, is_faded)
   var done = 0, stride = cuts.size
   while done < cuts.size {
     invariant stride >= 1 or done >= cuts.size
+    invariant @is_alive.size == is_faded.size and only_lose(@is_alive, old @is_alive, is_faded)
+    invariant meets_demands(@lattice, @is_alive, @demands)
     decreases (cuts.size - done, stride)
 
     run = cuts[done..].first_items(stride)
@@ -123,12 +118,26 @@ pub fn Skeleton.prune(
   }
 }
 
+// Returns the sets of struts to try removing, in order. A braced skeleton's joints come first,
+// while there are still struts to spare that can brace the rest.
+fn Skeleton.cuts(self, faded: [Int], is_faded: [Bool]) -> List<List<Int>> {
+  proved require is_faded.size == @is_alive.size, are_marked(faded, is_faded)
+  claim every struts in result { are_marked(struts, is_faded) }
+
+  var cuts = List<List<Int>>()
+  if @is_braced {
+    cuts = faded_joints(@lattice, @is_alive, is_faded)
+    cuts.retain(struts => struts.any(strut => faded.has(strut)))
+  }
+
+  for strut in faded { cuts.push([strut]) }
+  cuts
+}
+
 // Returns the struts that the cuts would leave, or none if those wouldn't stand.
 fn Skeleton.without(self, cuts: [List<Int>], is_faded: [Bool]) -> List<Bool>? {
   proved require is_faded.size == @is_alive.size
-  proved require every struts in cuts {
-    every strut in struts { 0 <= strut < is_faded.size and is_faded[strut] }
-  }
+  proved require every struts in cuts { are_marked(struts, is_faded) }
 
   claim if result is some(left) {
     left.size == @is_alive.size
@@ -137,13 +146,17 @@ fn Skeleton.without(self, cuts: [List<Int>], is_faded: [Bool]) -> List<Bool>? {
       and if @is_braced { is_rigid(@lattice, left) }
   }
 
-  claim if result is some(left) {
-    every strut, alive in left { alive == @is_alive[strut] or (not alive and is_faded[strut]) }
-  }
+  claim if result is some(left) { only_lose(left, @is_alive, is_faded) }
 
   var left = copy @is_alive
   for struts in cuts {
-    for strut in struts { left[strut] = false }
+    invariant only_lose(left, @is_alive, is_faded)
+
+    for strut in struts {
+      invariant only_lose(left, @is_alive, is_faded)
+
+      left[strut] = false
+    }
   }
 
   if @is_braced { left = try rigid_part(@lattice, left, is_faded) }
