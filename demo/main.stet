@@ -1,4 +1,4 @@
-// Grows a bracket, a bridge and a tree, and prints a picture of them as SVG.
+// Grows a bracket, a bridge, a tree and two towers, and prints a picture of them as SVG.
 import struts { Fraction, Lattice, Load, Support, Vector }
 import ./picture { Design }
 
@@ -36,16 +36,26 @@ fn tree() -> Lattice {
   lattice
 }
 
+// A weight high above the ground. Unbraced, it ends up on one column that would fold at a nudge.
+fn tower() -> Lattice {
+  columns = 9
+  var lattice = Lattice.grid(columns, 15)
+  lattice.supports = List.filled_by(columns, joint => Support { joint })
+  lattice.load_sets = [[weight(14 * columns + 4)]]
+  lattice
+}
+
 // A higher `fade_below` gives fewer, bolder members, for a little stiffness.
-fn design(name: Str, lattice: Lattice, fade_below: Fraction) -> Design {
-  Design { name, lattice, frame: struts.grow(lattice, budget, fade_below) }
+fn design(name: Str, lattice: Lattice, fade_below: Fraction, bracing: Fraction? = none) -> Design {
+  Design { name, lattice, frame: struts.grow(lattice, budget, fade_below, bracing: bracing) }
 }
 
 fn main() {
-  designs = [
-    design("Bracket", bracket(), 0.1),
-    design("Bridge", bridge(), 0.2),
-    design("Tree", tree(), 0.2),
+  rows: List<List<Design>> = [
+    [design("Bracket", bracket(), 0.1)],
+    [design("Bridge", bridge(), 0.2)],
+    [design("Tree", tree(), 0.2)],
+    [design("Tower", tower(), 0.02), design("Braced", tower(), 0.02, bracing: 0.1)],
   ]
-  Console.print(picture.draw(designs).text())
+  Console.print(picture.draw(rows).text())
 }

@@ -1,4 +1,4 @@
-// Draws grown frames as SVG, one below another.
+// Draws grown frames as SVG, in rows.
 import markup
 import struts { Frame, Lattice, Member, Vector }
 
@@ -7,6 +7,7 @@ pub data Design { name: Text, lattice: Lattice, frame: Frame }
 // These are in pixels.
 const grid_step = 30.0
 const margin = 60.0
+const caption_width = 460.0
 const thickest_stroke = 13.0
 
 const ink = "#33302b"
@@ -26,19 +27,25 @@ fn duty_of(member: Member, strongest: F64) -> Duty {
   if is_pulled and is_pushed { :both } else if is_pulled { :tension } else { :compression }
 }
 
-pub fn draw(designs: [Design]) -> Html {
+pub fn draw(rows: [List<Design>]) -> Html {
   var shapes = List<Html>(), width = 0.0, height = margin / 2.0
   for at, duty in Duty.all {
     shapes.push(label(Vector { x: margin + 130.0 * F64(at), y: height }, duty.color, duty.name))
   }
 
-  for design in designs {
-    var corner = Vector.zero()
-    for joint in design.lattice.joints { corner = corner.max(joint * grid_step) }
-    shapes.push(label(Vector { x: margin, y: height + margin / 2.0 }, ink, caption(design)))
-    shapes.append(draw_design(design, Vector { x: margin, y: height + margin + corner.y }))
-    width = max(width, corner.x + 2.0 * margin)
-    height += corner.y + 2.0 * margin
+  for row in rows {
+    var left = margin, tallest = 0.0
+    for design in row {
+      var corner = Vector.zero()
+      for joint in design.lattice.joints { corner = corner.max(joint * grid_step) }
+      shapes.push(label(Vector { x: left, y: height + margin / 2.0 }, ink, caption(design)))
+      shapes.append(draw_design(design, Vector { x: left, y: height + margin + corner.y }))
+      left += max(corner.x, caption_width) + 2.0 * margin
+      tallest = max(tallest, corner.y)
+    }
+
+    width = max(width, left - margin)
+    height += tallest + 2.0 * margin
   }
 
   """
