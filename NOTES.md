@@ -41,5 +41,5 @@ With bracing:
 - A member's least share is bracing × budget × its length ÷ the total length of the present members, rounded down. It's worked out in floats, to 14 digits, so a share that's that close to a whole number counts as whole. The members that earn more share the rest by effort times length.
 - Where the budget can't give every member both its least share and one unit, each gets one unit, and the least shares are scaled down to fit.
 - A faded strut only goes if the frame is rigid without it. A joint whose members have all faded goes with them on the same terms, and is tried before single struts are. If that leaves other such joints free to move, they go too.
-- Every tenth round since the last pruning is a clear-out, so a frame has one before it settles. Then a member has also faded if it doesn't earn its least share, and its effort is below the average. Every faded strut is tried, even if it was kept before, and the longest go first.
+- Every fiftieth round is a clear-out. So is every tenth since the last pruning, so that a frame has one before it settles. Then a member has also faded if it doesn't earn its least share, and its effort is below the average. Every faded strut is tried, even if it was kept before, and the longest go first.
 - A settled frame has no strut or joint left that carries no force and could go.

@@ -37,6 +37,10 @@ pub const default_fade_below = 0.02
 const detour_ratio = 2.0
 const detour_slack = 1e-4
 
+// A dense lattice may lose a strut every few rounds for a long time, and is slow to solve until
+// it's cleared out. So that happens at least this often.
+const clear_out_rounds = 50
+
 pub type Growth {
   pub readonly budget: Int,
   pub readonly bracing: Fraction?,
@@ -188,7 +192,8 @@ fn work_of(member: Member) -> F64 { member.effort() * member.length }
 // brace may outlive the joint that it was kept for. So now and then, a braced frame clears out
 // both. If it did that in every round, the best braces would be gone before they were needed.
 fn Growth.is_clearing_out(self) -> Bool {
-  @bracing is not none and @frame.is_before_tenth_quiet_round()
+  @bracing is not none
+    and (@frame.is_before_tenth_quiet_round() or @frame.history.size % clear_out_rounds == 0)
 }
 
 // Returns the members that have faded, idlest first, so that where a load needs one of several, the

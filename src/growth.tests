@@ -1,3 +1,4 @@
+import ./frame { Stage }
 import ./samples { load, sketch }
 
 // Makes a frame that has lost no struts as thick as a test needs it.
@@ -72,11 +73,24 @@ test "a strut that works hard hasn't faded just because it's too short to earn a
   expect growth.struts_after_step() == [0, 1, 2, 3, 4, 5]
 }
 
-test "a member that doesn't earn its least share fades in the tenth round, and no sooner" {
-  // Strut 2 is a long twin of strut 0. Its least share keeps it well above 2% of the average.
+// Strut 2 is a long twin of strut 0. Its least share keeps it well above 2% of the average effort.
+fn braced_twins() -> Growth {
   joints = [(0.0, 0.0), (0.0, 1.0), (1.0, 0.0), (0.0, 2.0)]
   lattice = sketch(joints, [(0, 1), (0, 2), (0, 3)], [1, 2, 3], [load(0, 0.0, -1.0)])
-  var growth = Growth(lattice, 1_000_000, bracing: 0.2)
+  Growth(lattice, 1_000_000, bracing: 0.2)
+}
+
+test "a member that doesn't earn its least share fades in the tenth round, and no sooner" {
+  var growth = braced_twins()
   for _ in 0..9 { expect growth.struts_after_step() == [0, 1, 2] }
+  expect growth.struts_after_step() == [0, 1]
+}
+
+test "it also fades in the fiftieth round, however lately something was pruned" {
+  var growth = braced_twins()
+  for _ in 0..5 { growth.step() }
+  earlier = Stage { stiffness: 1.0, member_count: 4 }
+  growth.frame.history = List.filled(43, earlier) + growth.frame.history
+  expect growth.struts_after_step() == [0, 1, 2]
   expect growth.struts_after_step() == [0, 1]
 }
