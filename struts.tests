@@ -194,6 +194,17 @@ test "a strut fades below 2% of the average effort, unless it's told otherwise" 
   expect growth.frame.members.size == by_default
 }
 
+// These units were recorded before there was any bracing.
+test "an unbraced frame is as it always was, unit for unit" {
+  var lattice = cantilever(6, 3)
+  lattice.load_sets.push([load(3, 1.0, 0.5)])
+  (tight, ample) = (grow(lattice, 100), grow(lattice, 100_000))
+  expect (tight.history.size, ample.history.size) == (14, 83)
+  expect tight.members.map(member => member.units) == [10, 3, 10, 10, 14, 9, 6, 9, 8, 7, 7, 7]
+  expect ample.members.map(member => member.units)
+    == [8689, 10713, 8689, 8689, 5592, 832, 10551, 12887, 3855, 832, 10551, 6040, 6040, 6040]
+}
+
 test "growth starts with every strut equally thick" {
   expect shares(Growth(bracket(), 901).frame) == [(0, 400), (1, 501)]
 }
@@ -235,11 +246,13 @@ fn make_odd(edit lattice: Lattice, edit rng: random.Rng) {
 
 test "a lattice with odd numbers anywhere is refused, or grows a frame that balances" (seed: u32) {
   var rng = random.new(seed), frame_count = 0
+  is_braced = each(false, true)
   for _ in 0..30 {
     var lattice = random_rigid(edit rng)
     for _ in 0..=rng.below(2) { make_odd(edit lattice, edit rng) }
     budget = [lattice.struts.size, 1000, Int.max_value()][rng.below(3)]
-    frame = grow(lattice, budget, rng.float(), 3) catch _ { continue }
+    bracing: Fraction? = if is_braced { [0.0, rng.float(), 1.0][rng.below(3)] } else { none }
+    frame = grow(lattice, budget, rng.float(), 3, bracing) catch _ { continue }
     frame_count += 1
     expect frame.members.all(member => member.effort().is_finite() and member.length.is_finite())
     expect frame.history.all(stage => 0.0 < stage.stiffness < F64.infinity())
