@@ -22,7 +22,7 @@ fn main() {
 }
 ```
 
-The demo draws a bracket, a bridge and a tree:
+The demo draws a bracket, a bridge, a tree, and a braced tower beside its unbraced twin:
 
     stet build demo/main.stet -o tmp/demo && tmp/demo > tmp/frames.svg
 
@@ -35,9 +35,25 @@ The demo draws a bracket, a bridge and a tree:
 | `Load { joint, force }` | The loads in a set act together. The sets act one at a time, and the frame grows to suit them all. |
 | `budget` | Whole units of volume, at least one for each candidate. Give ten or more each, or rounding will cost stiffness, and the frame may end up weaker than it began. |
 
-`grow(lattice, budget, fade_below = 0.02, max_rounds = 2000)` does the whole job. A strut fades once its force is less than `fade_below` of the average member's. It's from 0 to 1. Try 0.2 for fewer, bolder members. Much more than that costs a lot of stiffness.
+`grow(lattice, budget, fade_below = 0.02, max_rounds = 2000, bracing = none)` does the whole job. A strut fades once its force is less than `fade_below` of the average member's. It's from 0 to 1. Try 0.2 for fewer, bolder members. Much more than that costs a lot of stiffness.
 
 To animate it, make `var growth = struts.Growth(lattice, budget)`, and draw `growth.frame` after each `growth.step()`.
+
+## Bracing
+A plain frame carries just the loads that you gave, and may fold at any other nudge. Ask for bracing, and it stays rigid: no joint at which a member ends can move without stretching one.
+
+```stet
+frame = struts.grow(lattice, 10_000, bracing: 0.1)
+var growth = struts.Growth(lattice, 10_000, bracing: 0.1)
+```
+
+The braces come from your candidates, and are ordinary members. `bracing` is from 0 to 1, and says how thick the thinnest are. Each member gets at least bracing × budget × its length ÷ the total length of the members, rounded down, and those that earn more share the rest. If the budget is too tight for that and a unit each, the one unit comes first.
+
+**Try 0.1.** It costs about 3 to 13% of the stiffness. The demo's tower goes from 14 members to 54, and keeps 92%. Less gives thinner braces, and often more of them, and 0 keeps them as thin as it can. 0.3 costs about a quarter of the stiffness, and near 1 the frame may end up weaker than it began.
+
+**A rigid frame can still buckle or sway.** Rigid only means that it doesn't fold. The braces aren't sized for any load, so a push that you didn't give may bend the frame a long way. If it has to stand up to wind, give the wind as a set of loads.
+
+On one core, 200 joints with a few loads are braced in about 1 s, or in 3 to 5 s with a reach of 3, and in 25 s with a strut between every two. 800 joints take about a minute.
 
 ## What you get
 | | |
@@ -54,25 +70,28 @@ Or it fails with a `Refusal`, which prints as a sentence:
 | `:flawed(flaw)` | A joint doesn't exist, a number isn't finite, or a strut has no length. |
 | `:nothing_to_carry` | No load strains any strut. |
 | `:budget_too_small(least)` | There are fewer units than struts. |
+| `:not_rigid(joints)` | You asked for bracing, but those joints have struts and move freely. The refusals above come first. |
 | `:beyond_precision` | The sizes are too extreme for 64-bit floats. |
 
-Struts are linear springs on frictionless pins, and never buckle. A frame is only braced against the loads that you gave, so it's a sketch, and no design for something that people will stand on.
+Struts are linear springs on frictionless pins, and never buckle. A frame is only sized for the loads that you gave, so it's a sketch, and no design for something that people will stand on.
 
-On one core, with a few loads, 200 joints grow in about 0.2 s, 800 in 2 s and 5,000 in two minutes. A load on every joint takes 2 to 10 times as long, and about 25 times if most of those loads are slight. A joint with hundreds of struts is slow too, unless it's pinned: a wheel with 800 spokes takes two minutes.
+On one core, with a few loads and no bracing, 200 joints grow in about 0.2 s, 800 in 2 s and 5,000 in two minutes. A load on every joint takes 2 to 10 times as long, and about 25 times if most of those loads are slight. A joint with hundreds of struts is slow too, unless it's pinned: a wheel with 800 spokes takes two minutes.
 
 ## How sure it is
 **Proved,** for any lattice and budget:
-- No call panics or runs forever. A large enough one can still run out of memory, or take longer than you'd wait. A `fade_below` outside 0 to 1, or a negative count, panics in your own code before the call, so check one that comes from a user.
+- No call panics or runs forever. A large enough one can still run out of memory, or take longer than you'd wait. A `fade_below` or `bracing` outside 0 to 1, or a negative count, panics in your own code before the call, so check one that comes from a user.
 
 **Proved of every frame,** at the start and after each round:
 - The members' units add up to exactly the budget, and each member has at least one.
+- With bracing, each member has its least share, whenever the budget covers those shares and a unit each. Working out the least shares is only tested.
 - The members are in the lattice's order, and no strut is there twice. Each has its strut's own joints and length, and a tension for each load set.
 - A frame starts with every strut, and one that's been pruned never comes back.
 - The tensions and the last stage of the history were worked out from the very members and units that you get. That the arithmetic is right is only tested.
 - A round adds one stage to the history and leaves the earlier ones alone, or else fails with `:beyond_precision` and changes nothing. `grow` returns a frame only once it has settled or the rounds have run out.
 
-**Checked on every call.** It's proved that no frame is returned without passing these two checks. That the checks themselves give the right answers is only tested.
+**Checked on every call.** It's proved that no frame is returned without passing these checks. That the checks themselves give the right answers is only tested.
 - *Support.* The frame's struts carry, alone, each load that the starting lattice carried alone, and they carry the rest of each set together. It's also proved that a lattice is only called loose if it fails this same check, and that the refusal names at least one set and one joint.
+- *Rigidity,* with bracing. No joint at which a member ends moves freely. It's also proved that a lattice is only refused as not rigid if you asked for bracing, and it fails this same check though it has the support and the budget. The refusal names at least one joint.
 - *Balance.* The tensions that you get balance the loads at every joint, to a millionth of the set's largest load.
 
 **Only tested:**
@@ -80,6 +99,9 @@ On one core, with a few loads, 200 joints grow in about 0.2 s, 800 in 2 s and 5,
 - Tensions, stiffness, refusals, free joints and pruning agree with a separate, textbook solver on random lattices, and with cases worked by hand.
 - A slight load keeps its struts beside much larger ones, and is refused if it has none.
 - Which struts fade, the order in which they're tried, the limit on detours and when a frame has settled.
+- Rigidity, the joints that a refusal lists and the braced shares agree with the textbook on random lattices. A tower and a bridge are rigid in every round by exact arithmetic.
+- A settled braced frame has no idle strut or joint that could go, and the tower and the bridge need few braces.
+- Frames without bracing are the same as before there was any.
 - Material follows the work, a known best frame is found, and pruning costs little stiffness. Nothing promises the stiffest frame possible.
 - Many loads in a set don't make growth much slower than one.
 - Odd numbers get a refusal or a frame that balances, and each refusal's sentence says what's wrong.
