@@ -62,7 +62,6 @@ pub fn grow(
   var growth = Growth(lattice, budget, fade_below, bracing)
   for round in 0..max_rounds {
     invariant identical(growth.lattice(), lattice) and growth.frame.history.size == round + 1
-    invariant identical(growth.bracing, bracing)
 
     if growth.frame.is_settled() { break }
     growth.step()

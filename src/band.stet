@@ -44,8 +44,6 @@ fn triangulate(diagonal: [F64], rows: [List<Entry>]) -> List<List<F64>> {
   // Taking the rows from left to right keeps the work on each inside the band.
   starts = rows.map(row => row.min_by(entry => entry.column)?.column else column_count)
   for at in List.filled_by(rows.size, at => at).sorted_by(at => starts[at]) {
-    invariant triangle.size == column_count and ends_by(triangle, end) and end <= column_count
-
     for entry in rows[at] {
       // The prover can find this invariant and the next, but only by a long search.
       invariant ends_by(triangle, end) and end <= column_count

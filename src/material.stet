@@ -130,6 +130,8 @@ fn divide(budget: Int, bids: [Bid]) -> List<Int> {
     invariant weight_left == bids[turn..].sum(later => i128(later.weight))
     invariant owed == bids[turn..].sum(later => i128(later.least))
     invariant units_left >= owed and (turn < bids.size or units_left == 0)
+
+    // A share only ever grows, so whoever has been served keeps their least.
     invariant every served in bids[..turn] { shares[served.at] >= served.least }
 
     owed -= bid.least

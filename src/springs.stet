@@ -82,8 +82,6 @@ fn assemble(lattice: Lattice, roots: [F64]) -> Springs {
 
   var joints = lattice.freedoms().map(freedom => Joint { column: 0, freedom, scale: 1.0 })
   for place, joint in banded_order(joints.size, springs) {
-    invariant every placed in joints { placed.column + 1 < 2 * joints.size }
-
     joints[joint].column = 2 * place
     if stiffest[joint] > 0.0 { joints[joint].scale = stiffest[joint] }
   }
@@ -132,9 +130,7 @@ fn rows_of(joints: [Joint], springs: [Spring]) -> List<List<Entry>> {
   }
 
   var rows = List<List<Entry>>()
-  for at, spring in springs {
-    invariant rows.size == at
-
+  for spring in springs {
     pull = spring.direction * spring.root
     rows.push(joints[spring.from].entries(-pull) + joints[spring.to].entries(pull))
   }
@@ -186,8 +182,6 @@ fn sweep(neighbors: [List<Int>], edit is_marked: [Bool], start: Int) -> List<Int
   is_marked[start] = true
   var reached: List<Int> = [start]
   for done in 0..neighbors.size {
-    invariant are_joints(reached, is_marked.size)
-
     joint = reached.get(done) else break
     for next in neighbors[joint] {
       invariant reached.size + unmarked(is_marked) == unmarked(old is_marked)
