@@ -50,6 +50,7 @@ pub fn faded_joints(lattice: Lattice, is_alive: [Bool], is_faded: [Bool]) -> Lis
 pub fn rigid_part(lattice: Lattice, is_alive: [Bool], is_faded: [Bool]) -> List<Bool>? {
   proved require lattice.has_its_joints(), is_alive.size == lattice.struts.size
   proved require is_faded.size == is_alive.size
+  claim if result is some(left) { left.size == is_alive.size }
   claim if result is some(left) {
     only_lose(left, is_alive, is_faded) and is_rigid(lattice, left)
   }

@@ -102,12 +102,10 @@ pub fn Skeleton.prune(
   while done < cuts.size {
     invariant stride >= 1 or done >= cuts.size
     invariant @is_alive.size == is_faded.size and only_lose(@is_alive, old @is_alive, is_faded)
-    invariant meets_demands(@lattice, @is_alive, @demands)
     decreases (cuts.size - done, stride)
 
     run = cuts[done..].first_items(stride)
-    if @without(run, is_faded) is some(survivors) and is_acceptable(survivors) {
-      @is_alive = survivors
+    if @try_cuts(run, is_faded, is_acceptable) {
       done += run.size
       stride = 2 * run.size
     } else if run.size == 1 {
@@ -134,36 +132,52 @@ fn Skeleton.cuts(self, faded: [Int], is_faded: [Bool]) -> List<List<Int>> {
   cuts
 }
 
-// Returns the struts that the cuts would leave, or none if those wouldn't stand.
-fn Skeleton.without(self, cuts: [List<Int>], is_faded: [Bool]) -> List<Bool>? {
+// Makes the cuts, unless what's left wouldn't stand or isn't acceptable. Returns whether it did.
+fn Skeleton.try_cuts(
+  edit self,
+  cuts: [List<Int>],
+  is_faded: [Bool],
+  is_acceptable: fn([Bool]) -> Bool,
+) -> Bool {
   proved require is_faded.size == @is_alive.size
   proved require every struts in cuts { are_marked(struts, is_faded) }
 
-  claim if result is some(left) {
-    left.size == @is_alive.size
-      and meets_demands(@lattice, left, @demands)
-      and supports_every_load(@lattice, left)
-      and if @is_braced { is_rigid(@lattice, left) }
+  claim identical(@lattice, old @lattice) and identical(@demands, old @demands)
+
+  // The quicker check in `stet add` needs the sizes claimed by themselves, here and in the helpers.
+  claim @is_alive.size == old @is_alive.size
+  claim @is_braced == old @is_braced and only_lose(@is_alive, old @is_alive, is_faded)
+
+  var left = without(@is_alive, cuts, is_faded)
+  if @is_braced {
+    left = rigid_part(@lattice, left, is_faded) else return false
   }
 
-  claim if result is some(left) { only_lose(left, @is_alive, is_faded) }
+  if not (meets_demands(@lattice, left, @demands) and is_acceptable(left)) { return false }
 
-  var left = copy @is_alive
+  // Without this, the proof depends on a long search.
+  proof demands_suffice(@lattice, left, @demands)
+  @is_alive = left
+  true
+}
+
+fn without(is_alive: [Bool], cuts: [List<Int>], is_faded: [Bool]) -> List<Bool> {
+  proved require is_faded.size == is_alive.size
+  proved require every struts in cuts { are_marked(struts, is_faded) }
+  claim result.size == is_alive.size
+  claim only_lose(result, is_alive, is_faded)
+
+  var left = copy is_alive
   for struts in cuts {
-    invariant only_lose(left, @is_alive, is_faded)
+    invariant only_lose(left, is_alive, is_faded)
 
     for strut in struts {
-      invariant only_lose(left, @is_alive, is_faded)
+      invariant only_lose(left, is_alive, is_faded)
 
       left[strut] = false
     }
   }
 
-  if @is_braced { left = try rigid_part(@lattice, left, is_faded) }
-  if not meets_demands(@lattice, left, @demands) { return none }
-
-  // Without this, the proof depends on a long search.
-  proof demands_suffice(@lattice, left, @demands)
   left
 }
 
