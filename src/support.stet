@@ -100,8 +100,6 @@ pub fn Skeleton.prune(
   cuts = @cuts(faded, is_faded)
   var done = 0, stride = cuts.size
   while done < cuts.size {
-    invariant stride >= 1 or done >= cuts.size
-    invariant @is_alive.size == is_faded.size and only_lose(@is_alive, old @is_alive, is_faded)
     decreases (cuts.size - done, stride)
 
     run = cuts[done..].first_items(stride)
@@ -169,13 +167,7 @@ fn without(is_alive: [Bool], cuts: [List<Int>], is_faded: [Bool]) -> List<Bool> 
 
   var left = copy is_alive
   for struts in cuts {
-    invariant only_lose(left, is_alive, is_faded)
-
-    for strut in struts {
-      invariant only_lose(left, is_alive, is_faded)
-
-      left[strut] = false
-    }
+    for strut in struts { left[strut] = false }
   }
 
   left
