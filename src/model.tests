@@ -164,11 +164,14 @@ pub fn struts_at(lattice: Lattice, is_alive: [Bool], joint: Int) -> List<Int> {
   })
 }
 
-// The living struts are rigid, and carry each load.
+// The living struts are rigid. They carry each set, and each load that the lattice carries alone.
 pub fn stands_braced(lattice: Lattice, is_alive: [Bool]) -> Bool {
-  balanceable = Balanceable(lattice, is_alive)
-  unbraced_joints(lattice, is_alive).is_empty()
-    and lattice.load_sets.all(loads => loads.all(load => balanceable.has(lattice, [load])))
+  if not unbraced_joints(lattice, is_alive).is_empty() { return false }
+  (now, at_first) = (Balanceable(lattice, is_alive), Balanceable(lattice, is_alive.map(_ => true)))
+  lattice.load_sets.all(loads => {
+    now.has(lattice, loads)
+      and loads.all(load => now.has(lattice, [load]) == at_first.has(lattice, [load]))
+  })
 }
 
 // Each idle strut that a braced frame could do without, and the struts of each such joint.

@@ -137,6 +137,13 @@ test "a lattice that isn't rigid can't be braced, though it carries its loads" {
   expect Growth(see_saw(), 1000, bracing: 0.0) fails :not_rigid([1, 2])
 }
 
+test "loads that cancel on a joint with no struts don't stop a frame from being braced" {
+  var lattice = post()
+  lattice.joints.push(Vector { x: 9.0, y: 9.0 })
+  lattice.load_sets.push([load(3, 1.0, -1.0), load(3, -1.0, 1.0)])
+  expect shares(grow_checked(lattice, 1000, 0.1)) == [(0, 945), (1, 55)]
+}
+
 test "the other refusals come before the one for a lattice that isn't rigid" {
   pushed = Lattice { ..bare_post(), load_sets: [[load(2, 1.0, 0.0)]] }
   expect grow(pushed, 1000, bracing: 0.1) fails :loose(Loose {
