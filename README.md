@@ -49,7 +49,7 @@ var growth = struts.Growth(lattice, 10_000, bracing: 0.1)
 
 The braces come from your candidates, and are ordinary members. `bracing` is from 0 to 1, and says how thick the thinnest are. Each member gets at least bracing × budget × its length ÷ the total length of the members, rounded down, and those that earn more share the rest. If the budget is too tight for that and a unit each, the one unit comes first.
 
-**Try 0.1.** It costs about 3 to 13% of the stiffness. The demo's tower goes from 14 members to 54, and keeps 92%. Less gives thinner braces, and often more of them, and 0 keeps them as thin as it can. 0.3 costs about a quarter of the stiffness, and near 1 the frame may end up weaker than it began.
+**Try 0.1.** It costs 2 to 12% of the stiffness. The demo's tower goes from 14 members to 54, and keeps 92%. Less gives thinner braces, and often more of them, and 0 keeps them as thin as it can. 0.3 costs about a quarter of the stiffness, and near 1 the frame may end up weaker than it began.
 
 **A rigid frame can still buckle or sway.** Rigid only means that it doesn't fold. The braces aren't sized for any load, so a push that you didn't give may bend the frame a long way. If it has to stand up to wind, give the wind as a set of loads.
 
