@@ -1,7 +1,8 @@
 # Notes
 
 ## Open questions about the spec
-None.
+- **Should a cut be able to bring the frame down?** The ticket says that the member goes "however hard it was working and whatever that costs in stiffness". But a load may need it (rule 2), and then no tensions could balance the loads (rule 4). Those rules come first, so that cut is refused.
+- **Should a cut be able to leave a braced frame floppy?** Rule 7 says no, and the ticket lets nothing else go with the member, not even an idle joint that it held. So that cut is refused too.
 
 ## Rules that must always hold
 1. The units in my frame add up to exactly my budget, after every round, and every member has at least one.
@@ -13,6 +14,8 @@ None.
 7. A braced frame is rigid, at the start and after every round: no joint at which a member ends moves freely.
 8. Each member of a braced frame has its least share, where my budget allows.
 9. Bracing changes nothing unless I ask for it.
+10. After a cut, that member is gone for good, and the others are all still there until the next round or cut.
+11. A cut that's refused leaves the growth exactly as it was.
 
 ## Other rules that a user would notice
 - "Any load" means each load. One that the starting lattice could carry alone can be carried alone by the frame. Loads that only ever stood by balancing each other, as on a see-saw, are accepted, and stay supported together.
@@ -43,3 +46,10 @@ With bracing:
 - A faded strut only goes if the frame is rigid without it. A joint whose members have all faded goes with them on the same terms, and is tried before single struts are. If that leaves other such joints free to move, they go too.
 - Every fiftieth round is a clear-out. So is every tenth since the last pruning, so that a frame has one before it settles. Then a member has also faded if it doesn't earn its least share, and its effort is below the average. Every faded strut is tried, even if it was kept before, and the longest go first.
 - A settled frame has no strut or joint left that carries no force and could go.
+
+With cuts:
+- A cut counts as a round, so every rule above that holds after a round holds after a cut. It adds one stage, and the frame has to settle again.
+- The budget is shared out by the forces that the remaining members would carry with the units that they had before the cut. The limit on detours doesn't apply.
+- A cut is refused if the number isn't a present member's, or else if a load needs the member, or else if a braced frame wouldn't be rigid without it. Each sentence gives the number. Like a round, a cut can also be beyond precision.
+- A cut that a load can't spare is refused with the sets that would fall, and the frame's joints that would move freely. Joints that had already lost all their struts aren't listed.
+- A cut prunes nothing else, so if it's a braced frame's fiftieth round, that clear-out is skipped.
