@@ -170,6 +170,24 @@ pub fn Growth.step(edit self) fails Refusal {
     kept.map(member => member.strut),
   )
 
+  @regrow(skeleton)
+  for member in due { @faded_at[member.strut] = member.effort() }
+}
+
+// Ends a round with just the struts that are alive in `skeleton`. The budget is shared out by the
+// forces that those would carry with their present units, and the new frame is solved.
+fn Growth.regrow(edit self, take skeleton: Skeleton) fails Refusal {
+  proved require identical(skeleton.lattice, @skeleton.lattice)
+  proved require skeleton.is_braced == @skeleton.is_braced
+  proved require every strut, alive in skeleton.is_alive { not alive or @skeleton.is_alive[strut] }
+
+  claim @budget == old @budget and identical(@lattice(), (old self).lattice())
+  claim identical(@bracing, old @bracing)
+  claim if fails { fails :beyond_precision and identical(self, old self) }
+  claim if succeeds { @frame.history.size == old @frame.history.size + 1 }
+  claim identical(@frame.history[..old @frame.history.size], old @frame.history)
+  claim if succeeds { @skeleton.is_alive == (old skeleton).is_alive }
+
   survivors = @survivors(skeleton.is_alive) else fail :beyond_precision
   struts = survivors.map(member => member.strut)
   members = build(skeleton.lattice, @budget, @bracing, struts, survivors.map(work_of))
@@ -181,7 +199,6 @@ pub fn Growth.step(edit self) fails Refusal {
   @skeleton = skeleton
   @frame.members = members
   @frame.history.push(stage)
-  for member in due { @faded_at[member.strut] = member.effort() }
 }
 
 // Volumes in proportion to this strain every member equally, which is the stiffest way to carry the
