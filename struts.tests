@@ -104,6 +104,15 @@ test "each refusal prints as a sentence, with its numbers in their places" {
     (:budget_too_small(7), "the budget has to be at least 7, a unit for each strut"),
     (:beyond_precision, "the lengths or loads are too extreme to solve accurately"),
     (:not_rigid([2, 3]), "the lattice can't be braced, since joints [2, 3] move freely"),
+    (:not_a_member(-1), "strut -1 can't be cut, since it isn't a member of the frame"),
+    (
+      :needed_by_loads(4, Loose { load_sets: [1], free_joints: [2, 3] }),
+      "strut 4 can't be cut, since without it load sets [1] can't be carried, and joints [2, 3] move freely",
+    ),
+    (
+      :needed_as_brace(4, [2, 3]),
+      "strut 4 can't be cut from a braced frame, since without it joints [2, 3] move freely",
+    ),
     (:flawed(:joint_not_finite(1)), "joint 1 isn't at a finite position"),
     (:flawed(:strut_joint_missing(2)), "strut 2 ends at a joint that doesn't exist"),
     (:flawed(:strut_without_length(3)), "strut 3 has both ends in the same place"),

@@ -41,6 +41,11 @@ pub spec fn has_strut(members: [Member], strut: Int) -> Bool {
   any member in members { member.strut == strut }
 }
 
+// Says whether a member ends at the joint.
+internal fn Frame.has_joint(self, joint: Int) -> Bool {
+  @members.any(member => member.from == joint or member.to == joint)
+}
+
 // A frame has settled once this many rounds have pruned nothing and gained less than this fraction.
 const settling_rounds = 10
 const settling_gain = 1e-5

@@ -5,7 +5,7 @@ import ./frame { Frame, Member, are_in_order, are_solved, has_strut, measure, so
 import ./lattice { Flaw, Lattice }
 import ./material
 import ./rigidity { is_rigid }
-import ./support { Loose, Skeleton, supports_every_load }
+import ./support { Loose, NotRigid, Skeleton, supports_every_load }
 
 pub type Refusal =
   | flawed(Flaw)
@@ -14,6 +14,10 @@ pub type Refusal =
   | budget_too_small(Int)  // This is the least budget that would do.
   | beyond_precision
   | not_rigid(List<Int>)  // These joints have struts and move freely. They're in order.
+  // These refuse a cut, and begin with its strut number. The rest is what the cut would have done.
+  | not_a_member(Int)
+  | needed_by_loads(Int, Loose)
+  | needed_as_brace(Int, List<Int>)
 
 pub Refusal is Shown {
   fn text(self) -> Text {
@@ -24,6 +28,9 @@ pub Refusal is Shown {
       :budget_too_small(least) => "the budget has to be at least {least}, a unit for each strut"
       :beyond_precision => "the lengths or loads are too extreme to solve accurately"
       :not_rigid(joints) => "the lattice can't be braced, since joints {joints} move freely"
+      :not_a_member(strut) => "strut {strut} can't be cut, since it isn't a member of the frame"
+      :needed_by_loads(strut, loose) => "strut {strut} can't be cut, since without it {loose}"
+      :needed_as_brace(strut, joints) => "strut {strut} can't be cut from a braced frame, since without it joints {joints} move freely"
     }
   }
 }
@@ -172,6 +179,26 @@ pub fn Growth.step(edit self) fails Refusal {
 
   @regrow(skeleton)
   for member in due { @faded_at[member.strut] = member.effort() }
+}
+
+// Takes out the member with this strut number for good, and shares out the budget among the others.
+// That counts as a round. It's refused if there's no such member, if a load needs it, or if a
+// braced frame wouldn't be rigid without it, and then nothing has changed.
+pub fn Growth.cut(edit self, strut: Int) fails Refusal {
+  if not @frame.members.any(member => member.strut == strut) { fail :not_a_member(strut) }
+  var skeleton = @skeleton
+  skeleton.remove(strut) catch refused {
+    match refused {
+      Loose(loose) => {
+        // A joint that has lost all its struts is free too, but that's no reason for the refusal.
+        free_joints = loose.free_joints.filter(joint => @frame.has_joint(joint))
+        fail :needed_by_loads(strut, Loose { ..loose, free_joints })
+      }
+      NotRigid(floppy) => fail :needed_as_brace(strut, floppy.free_joints)
+    }
+  }
+
+  @regrow(skeleton)
 }
 
 // Ends a round with just the struts that are alive in `skeleton`. The budget is shared out by the

@@ -73,6 +73,24 @@ pub fn Skeleton.brace(edit self) fails NotRigid {
   @is_braced = true
 }
 
+// Removes one strut and no other, or fails if a load needs it or it's needed as a brace.
+pub fn Skeleton.remove(edit self, strut: Int) fails Loose | NotRigid {
+  proved require 0 <= strut < @is_alive.size
+
+  var left = @is_alive
+  left[strut] = false
+  if not meets_demands(@lattice, left, @demands) {
+    fail find_looseness(Shape(@lattice, left), @demands)
+  }
+
+  if @is_braced {
+    free_joints = unbraced_joints(@lattice, left)
+    if not free_joints.is_empty() { fail NotRigid { free_joints } }
+  }
+
+  @is_alive = left
+}
+
 // Removes each of the faded struts in turn, unless a load needs it, it's needed as a brace, or
 // `is_acceptable` rejects the struts that would be left. Whole runs are tried at once, since most
 // can go. The struts in `kept` faded earlier, and only go with a joint of a braced skeleton.
@@ -265,7 +283,7 @@ fn find_looseness(shape: Shape, demands: [Demand]) -> Loose {
       or (not load_sets.is_empty() and is_free.has(true))
 
     joint = shape.yielding_joint(demand.loads) else continue
-    load_sets.push(demand.load_set)
+    load_sets.push_unique(demand.load_set)
     is_free[joint] = true  // A joint that's only just loose may not have counted as free.
   }
 

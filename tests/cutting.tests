@@ -1,0 +1,168 @@
+// Cutting a member, as a user sees it.
+import struts { Fraction, Frame, Growth, Lattice, Loose, Strut, Support, Vector }
+import ../src/samples { are_near, bracket, load, see_saw, sketch }
+
+fn shares(frame: Frame) -> List<(Int, Int)> {
+  frame.members.map(member => (member.strut, member.units))
+}
+
+fn struts_of(frame: Frame) -> List<Int> { frame.members.map(member => member.strut) }
+
+fn tensions(frame: Frame) -> List<F64> { frame.members.map(member => member.tensions[0]) }
+
+fn last_stiffness(frame: Frame) -> F64 { frame.history[frame.history.size - 1].stiffness }
+
+fn settle(edit growth: Growth) {
+  while not growth.frame.is_settled() {
+    expect growth.frame.history.size <= 2000
+    growth.step()
+  }
+}
+
+// A weight on three legs, of which strut 1 is upright.
+fn tripod() -> Lattice {
+  joints = [(-3.0, 0.0), (0.0, 0.0), (3.0, 0.0), (0.0, 4.0)]
+  sketch(joints, [(0, 3), (1, 3), (2, 3)], [0, 1, 2], [load(3, 0.0, -1.0)])
+}
+
+test "the hardest worker can be cut, and the others take over" {
+  var growth = Growth(tripod(), 1400)
+  expect shares(growth.frame) == [(0, 500), (1, 400), (2, 500)]
+  growth.cut(1)
+  frame = growth.frame
+  expect shares(frame) == [(0, 700), (2, 700)] and are_near(tensions(frame), [-0.625, -0.625])
+  expect are_near(frame.history.map(stage => stage.stiffness), [50.6, 35.84])
+  expect frame.history.map(stage => stage.member_count) == [3, 2]
+}
+
+test "a member that a cut leaves idle waits for a round" {
+  var growth = Growth(tripod(), 1400)
+  growth.cut(0)
+  expect shares(growth.frame) == [(1, 1399), (2, 1)]
+  expect are_near(tensions(growth.frame), [-1.0, 0.0])
+  expect last_stiffness(growth.frame).is_near(87.4375, 1e-9)
+  settle(edit growth)
+  expect shares(growth.frame) == [(1, 1400)]
+}
+
+test "with bracing, a member that a cut leaves idle has its least share" {
+  var growth = Growth(tripod(), 1400, bracing: 0.1)
+  growth.cut(0)
+  expect shares(growth.frame) == [(1, 1323), (2, 77)]
+  expect last_stiffness(growth.frame).is_near(82.6875, 1e-9)
+  settle(edit growth)
+  expect shares(growth.frame) == [(1, 1323), (2, 77)]
+}
+
+test "a cut wakes a settled frame for ten more rounds" {
+  twins = sketch([(0.0, 0.0), (0.0, 4.0)], [(0, 1), (0, 1)], [0], [load(1, 0.0, -1.0)])
+  var growth = Growth(twins, 1000)
+  settle(edit growth)
+  expect growth.frame.history.size == 11 and shares(growth.frame) == [(0, 500), (1, 500)]
+  growth.cut(0)
+  expect shares(growth.frame) == [(1, 1000)] and are_near(tensions(growth.frame), [-1.0])
+  expect growth.frame.history.size == 12 and not growth.frame.is_settled()
+  settle(edit growth)
+  expect growth.frame.history.size == 22
+}
+
+test "a number that isn't a present member's is refused, and growth goes on as it would have" {
+  var growth = Growth(tripod(), 1400)
+  growth.cut(1)
+  var untouched = copy growth
+  strut = each(1, 3, -1, Int.min_value(), Int.max_value())
+  expect growth.cut(strut) fails refusal
+    and refusal == :not_a_member(strut)
+    and "{refusal}".contains("strut {strut} ")
+  expect growth.frame == untouched.frame
+  growth.step()
+  untouched.step()
+  expect growth.frame == untouched.frame
+}
+
+test "a strut that's been pruned can't be cut, and the frame stays settled" {
+  var growth = Growth(tripod(), 1400)
+  settle(edit growth)
+  expect struts_of(growth.frame) == [1]
+  expect growth.cut(0) fails :not_a_member(0)
+  expect growth.frame.is_settled()
+}
+
+test "a bridge heals after a cut at its crown" {
+  (is_braced, member_count, least_stiffness) = each((false, 766, 95.0), (true, 874, 90.0))
+  var bridge = Lattice.grid(21, 8)
+  bridge.supports = [Support { joint: 0 }, Support { joint: 20, hold: :rolls_along_x }]
+  bridge.load_sets = [List.filled_by(19, at => load(at + 1, 0.0, -1.0))]
+  expect bridge.struts[1083] == Strut { from: 157, to: 158 }
+
+  bracing: Fraction? = if is_braced { 0.1 } else { none }
+  var growth = Growth(bridge, 1_000_000, bracing: bracing)
+  for _ in 0..5 { growth.step() }
+  expect growth.frame.members.size == member_count
+  growth.cut(1083)
+  expect growth.frame.members.size == member_count - 1
+  settle(edit growth)
+  expect last_stiffness(growth.frame) >= least_stiffness and not struts_of(growth.frame).has(1083)
+}
+
+test "the last member can't be cut, and joints that went earlier aren't blamed" {
+  var lattice = tripod()
+  lattice.joints.push(Vector { x: 3.0, y: 4.0 })
+  lattice.struts.push(Strut { from: 3, to: 4 })
+  var growth = Growth(lattice, 1400)
+  settle(edit growth)
+  before = growth.frame
+  expect growth.cut(1) fails :needed_by_loads(1, Loose { load_sets: [0], free_joints: [3] })
+  expect growth.frame == before
+}
+
+test "a member can't be cut if the faintest breeze needs it, in the weight's set or its own" {
+  var lattice = tripod()
+  lattice.load_sets.push([])
+  set = each(0, 1)
+  lattice.load_sets[set].push(load(3, each(1e-6, 1e-300), 0.0))
+  var growth = Growth(lattice, 1400)
+  growth.cut(0)
+  expect growth.cut(2) fails :needed_by_loads(2, loose)
+    and loose == Loose { load_sets: [set], free_joints: [3] }
+}
+
+test "a set that would fall is named once, however many of its loads need the member" {
+  var lattice = bracket()
+  lattice.load_sets = [[load(2, 0.0, -1.0), load(2, 1.0, 1.0)], [load(2, 1.0, 0.0)]]
+  lattice.load_sets.push(lattice.load_sets[0])
+  var growth = Growth(lattice, 1000)
+  expect growth.cut(1) fails :needed_by_loads(1, Loose { load_sets: [0, 2], free_joints: [2] })
+}
+
+test "a see-saw's loads go on standing together" {
+  var lattice = see_saw()
+  lattice.struts.push(lattice.struts[2])
+  var growth = Growth(lattice, 1000)
+  growth.cut(2)
+  expect growth.cut(each(0, 1, 3)) fails :needed_by_loads(_, _)
+}
+
+test "a braced frame's last brace can't be cut, though no load needs it" {
+  var braced = Growth(tripod(), 1400, bracing: each(0.0, 0.1)), plain = Growth(tripod(), 1400)
+  braced.cut(0)
+  plain.cut(0)
+  before = braced.frame
+  expect braced.cut(2) fails :needed_as_brace(2, [3])
+  expect braced.frame == before
+  plain.cut(2)
+  expect shares(plain.frame) == [(1, 1400)]
+}
+
+test "a cut doesn't take an idle joint with it, so a braced frame refuses to leave one dangling" {
+  var lattice = tripod()
+  lattice.joints.push(Vector { x: 3.0, y: 4.0 })
+  lattice.struts += [Strut { from: 3, to: 4 }, Strut { from: 2, to: 4 }]
+  var growth = Growth(lattice, 1400, bracing: 0.1)
+  expect growth.cut(each(3, 4)) fails :needed_as_brace(_, [4])
+}
+
+test "a member that's needed both by a load and as a brace is refused for the load" {
+  var growth = Growth(bracket(), 1000, bracing: 0.1)
+  expect growth.cut(each(0, 1)) fails :needed_by_loads(_, _)
+}
