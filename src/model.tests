@@ -147,15 +147,19 @@ pub fn Balanceable.has(self, lattice: Lattice, loads: [Load]) -> Bool {
   @remainder(load_vector(lattice, loads)).all(part => part.abs() < 1e-8)
 }
 
-// The joints at which a living strut ends, and on which some push can't be balanced.
-pub fn unbraced_joints(lattice: Lattice, is_alive: [Bool]) -> List<Int> {
+// The joints on which some push can't be balanced.
+pub fn free_joints(lattice: Lattice, is_alive: [Bool]) -> List<Int> {
   balanceable = Balanceable(lattice, is_alive)
   List.filled_by(lattice.joints.size, joint => joint).filter(joint => {
-    struts_at(lattice, is_alive, joint).size > 0
-      and [Vector { x: 1.0, y: 0.0 }, Vector { x: 0.0, y: 1.0 }].any(force => {
-        not balanceable.has(lattice, [Load { joint, force }])
-      })
+    [Vector { x: 1.0, y: 0.0 }, Vector { x: 0.0, y: 1.0 }].any(force => {
+      not balanceable.has(lattice, [Load { joint, force }])
+    })
   })
+}
+
+// The free joints at which a living strut ends.
+pub fn unbraced_joints(lattice: Lattice, is_alive: [Bool]) -> List<Int> {
+  free_joints(lattice, is_alive).filter(joint => struts_at(lattice, is_alive, joint).size > 0)
 }
 
 pub fn struts_at(lattice: Lattice, is_alive: [Bool], joint: Int) -> List<Int> {
@@ -164,14 +168,19 @@ pub fn struts_at(lattice: Lattice, is_alive: [Bool], joint: Int) -> List<Int> {
   })
 }
 
-// The living struts are rigid. They carry each set, and each load that the lattice carries alone.
-pub fn stands_braced(lattice: Lattice, is_alive: [Bool]) -> Bool {
-  if not unbraced_joints(lattice, is_alive).is_empty() { return false }
+// The sets that the living struts can't carry, or that have a load which only the whole lattice
+// carries alone.
+pub fn fallen_sets(lattice: Lattice, is_alive: [Bool]) -> List<Int> {
   (now, at_first) = (Balanceable(lattice, is_alive), Balanceable(lattice, is_alive.map(_ => true)))
-  lattice.load_sets.all(loads => {
-    now.has(lattice, loads)
-      and loads.all(load => now.has(lattice, [load]) == at_first.has(lattice, [load]))
+  List.filled_by(lattice.load_sets.size, set => set).filter(set => {
+    loads = lattice.load_sets[set]
+    not now.has(lattice, loads)
+      or loads.any(load => now.has(lattice, [load]) != at_first.has(lattice, [load]))
   })
+}
+
+pub fn stands_braced(lattice: Lattice, is_alive: [Bool]) -> Bool {
+  unbraced_joints(lattice, is_alive).is_empty() and fallen_sets(lattice, is_alive).is_empty()
 }
 
 // Each idle strut that a braced frame could do without, and the struts of each such joint.

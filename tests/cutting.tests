@@ -1,6 +1,9 @@
 // Cutting a member, as a user sees it.
-import struts { Fraction, Frame, Growth, Lattice, Loose, Strut, Support, Vector }
-import ../src/samples { are_near, bracket, load, see_saw, sketch }
+import math
+import random
+import struts { Fraction, Frame, Growth, Lattice, Loose, Refusal, Strut, Support, Vector }
+import ../src/model
+import ../src/samples { are_near, bracket, load, random_gappy, random_rigid, see_saw, sketch }
 
 fn shares(frame: Frame) -> List<(Int, Int)> {
   frame.members.map(member => (member.strut, member.units))
@@ -165,4 +168,104 @@ test "a cut doesn't take an idle joint with it, so a braced frame refuses to lea
 test "a member that's needed both by a load and as a brace is refused for the load" {
   var growth = Growth(bracket(), 1000, bracing: 0.1)
   expect growth.cut(each(0, 1)) fails :needed_by_loads(_, _)
+}
+
+test "a cut that leaves too little stiffness for a float is refused, and changes nothing" {
+  joints = [(0.0, 0.0), (0.0, 1.0), (0.0, 1e200)]
+  var growth = Growth(sketch(joints, [(0, 1), (0, 2)], [1, 2], [load(0, 0.0, -1.0)]), 1000)
+  before = growth.frame
+  expect growth.cut(0) fails :beyond_precision
+  expect growth.frame == before
+  growth.cut(1)
+  expect shares(growth.frame) == [(0, 1000)]
+}
+
+// The units of each of the lattice's struts, which are 0 if it has gone.
+fn units_of(lattice: Lattice, frame: Frame) -> List<Int> {
+  var units = lattice.struts.map(_ => 0)
+  for member in frame.members { units[member.strut] = member.units }
+  units
+}
+
+// What the textbook says of a cut, given which struts are there before it.
+fn expected_refusal(lattice: Lattice, was_alive: [Bool], strut: Int, is_braced: Bool) -> Refusal? {
+  if was_alive.get(strut) != true { return :not_a_member(strut) }
+  is_alive = List.filled_by(was_alive.size, at => was_alive[at] and at != strut)
+  load_sets = model.fallen_sets(lattice, is_alive)
+  if not load_sets.is_empty() {
+    free_joints = model.free_joints(lattice, is_alive)
+      .filter(joint => not model.struts_at(lattice, was_alive, joint).is_empty())
+    return :needed_by_loads(strut, Loose { load_sets, free_joints })
+  }
+
+  unbraced = model.unbraced_joints(lattice, is_alive)
+  if is_braced and not unbraced.is_empty() { return :needed_as_brace(strut, unbraced) }
+  none
+}
+
+// Checks the frame that a cut has left against the textbook.
+fn check_cut(lattice: Lattice, before: Frame, strut: Int, growth: Growth) {
+  (frame, budget) = (growth.frame, growth.budget)
+  expect struts_of(frame) == struts_of(before).filter(other => other != strut)
+  expect frame.history[..frame.history.size - 1] == before.history and not frame.is_settled()
+
+  units = units_of(lattice, frame)
+  expect (last_stiffness(frame) / model.stiffness(lattice, units)).is_near(1.0, 1e-6)
+  for set, loads in lattice.load_sets {
+    expected = model.tensions(lattice, units, loads)
+    for member in frame.members {
+      expect member.tensions[set].is_near(expected[member.strut], 1e-6)
+    }
+  }
+
+  // The shares go by the forces that the others would carry with the units that they had.
+  var old_units = units_of(lattice, before)
+  old_units[strut] = 0
+  forces = lattice.load_sets.map(loads => model.tensions(lattice, old_units, loads))
+  work = frame.members.map(member => {
+    math.sum_of(forces, set => set[member.strut].powi(2)).sqrt() * member.length
+  })
+
+  lengths = frame.members.map(member => member.length)
+  least = model.least_shares(budget, lengths, growth.bracing else 0.0)
+  if math.sum(least) > F64(budget) { return }
+
+  // Each share may lose a unit to rounding, and those scraps may all end up on one member.
+  for at, share in model.braced_shares(budget, work, least) {
+    expect F64(frame.members[at].units).is_near(share, F64(frame.members.size))
+  }
+}
+
+test "random cuts and rounds agree with the textbook, and refused cuts leave no trace" (seed: u32) {
+  var rng = random.new(seed)
+  lattice = if rng.chance(0.5) { random_rigid(edit rng) } else { random_gappy(edit rng) }
+  budget = lattice.struts.size + rng.below([1, 50, 100_000][rng.below(3)])
+  bracing: Fraction? = if rng.chance(0.5) { [0.0, 0.1, 1.0][rng.below(3)] } else { none }
+  var growth = Growth(lattice, budget, [0.0, 0.02, 1.0][rng.below(3)], bracing) catch refusal {
+    expect refusal is :loose(_) | :nothing_to_carry | :not_rigid(_)
+    return
+  }
+
+  // This one is never asked for a cut that's refused.
+  var twin = copy growth
+  for _ in 0..8 {
+    for _ in 0..[0, 0, 1, 12][rng.below(4)] {
+      growth.step()
+      twin.step()
+    }
+
+    before = growth.frame
+    member = before.members[rng.below(before.members.size)]
+    strut = if rng.chance(0.8) { member.strut } else { rng.between(-1, lattice.struts.size) }
+    was_alive = units_of(lattice, before).map(units => units > 0)
+    if expected_refusal(lattice, was_alive, strut, bracing is not none) is some(expected) {
+      expect growth.cut(strut) fails refusal and refusal == expected
+    } else {
+      growth.cut(strut)
+      twin.cut(strut)
+      check_cut(lattice, before, strut, growth)
+    }
+
+    expect growth.frame == twin.frame
+  }
 }
