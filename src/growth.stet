@@ -185,6 +185,26 @@ pub fn Growth.step(edit self) fails Refusal {
 // That counts as a round. It's refused if there's no such member, if a load needs it, or if a
 // braced frame wouldn't be rigid without it, and then nothing has changed.
 pub fn Growth.cut(edit self, strut: Int) fails Refusal {
+  claim @budget == old @budget and identical(@lattice(), (old self).lattice())
+  claim identical(@bracing, old @bracing)
+  claim if fails { identical(self, old self) }
+  claim if succeeds { @frame.history.size == old @frame.history.size + 1 }
+  claim identical(@frame.history[..old @frame.history.size], old @frame.history)
+
+  // That member has gone, the others are all still there, and none has come back.
+  claim if succeeds {
+    every other: Int {
+      has_strut(@frame.members, other) == (other != strut and has_strut(old @frame.members, other))
+    }
+  }
+
+  claim (fails :not_a_member(_)) == not has_strut(old @frame.members, strut)
+  claim if fails :not_a_member(number) { number == strut }
+  claim if fails :needed_by_loads(number, _) { number == strut }
+  claim if fails :needed_as_brace(number, joints) {
+    number == strut and @bracing is not none and not joints.is_empty()
+  }
+
   if not @frame.members.any(member => member.strut == strut) { fail :not_a_member(strut) }
   var skeleton = @skeleton
   skeleton.remove(strut) catch refused {

@@ -77,6 +77,14 @@ pub fn Skeleton.brace(edit self) fails NotRigid {
 pub fn Skeleton.remove(edit self, strut: Int) fails Loose | NotRigid {
   proved require 0 <= strut < @is_alive.size
 
+  claim identical(@lattice, old @lattice) and @is_braced == old @is_braced
+  claim @is_alive.size == old @is_alive.size
+  claim if succeeds {
+    every at, alive in @is_alive { alive == ((old @is_alive)[at] and at != strut) }
+  }
+
+  claim if fails NotRigid { free_joints } { @is_braced and not free_joints.is_empty() }
+
   var left = @is_alive
   left[strut] = false
   if not meets_demands(@lattice, left, @demands) {
