@@ -1,5 +1,6 @@
-// Grows a bridge from 5,870 struts, as a user would, and balances its joints by hand.
-import struts { Lattice, Load, Support, Vector }
+// Grows a bridge from 5,870 struts, as a user would, and balances its joints by hand. Then it grows
+// it again, with cuts along the way.
+import struts { Frame, Growth, Lattice, Load, Member, Support, Vector }
 
 const budget = 10_000_000
 
@@ -10,7 +11,33 @@ fn main() {
     lattice.load_sets.push([Load { joint, force: Vector { x: 0.0, y: -1.0 } }])
   }
 
-  frame = struts.grow(lattice, budget)
+  check(lattice, struts.grow(lattice, budget))
+
+  // The hardest workers are at the pins, so cutting them soon leaves a pin with one that's needed.
+  var growth = Growth(lattice, budget), cut_struts = List<Int>()
+  loop {
+    hardest = growth.frame.members.max_by(member => member.effort()) else panic("no members")
+    growth.cut(hardest.strut) catch :needed_by_loads(_, _) {
+      if not is_last_prop(growth.frame, hardest) { panic("a cut was wrongly refused") }
+      break
+    }
+
+    cut_struts.push(hardest.strut)
+    growth.step()
+  }
+
+  while not growth.frame.is_settled() and growth.frame.history.size <= 2000 { growth.step() }
+  if growth.frame.members.any(member => cut_struts.has(member.strut)) { panic("a strut came back") }
+  check(lattice, growth.frame)
+}
+
+// Says whether it's the only member at one of the pins that isn't level.
+fn is_last_prop(frame: Frame, member: Member) -> Bool {
+  props = frame.members.filter(other => other.from == member.from and other.to >= 40)
+  member.from is 0 | 39 and props == [member]
+}
+
+fn check(lattice: Lattice, frame: Frame) {
   if not frame.is_settled() { panic("the bridge didn't settle") }
   if frame.members.sum(member => member.units) != budget { panic("the budget wasn't spent") }
   if frame.members.size > lattice.struts.size / 4 { panic("too little was pruned") }
