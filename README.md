@@ -55,11 +55,54 @@ The braces come from your candidates, and are ordinary members. `bracing` is fro
 
 On one core, 200 joints with a few loads are braced in about 1 s, or in 3 to 5 s with a reach of 3, and in 25 s with a strut between every two. 800 joints take about a minute.
 
+## Cutting a member
+`growth.cut(strut)` takes out a member by its strut number, before any round or after the frame has settled. The rounds that follow grow around the break.
+
+```stet
+import bone/struts { Frame, Growth, Lattice, Load, Support, Vector }
+
+fn show(moment: Str, frame: Frame) {
+  stage = frame.history.last() else return
+  Console.print("{moment}: {stage.member_count} members, stiffness {stage.stiffness.to_fixed(1)}")
+}
+
+fn main() {
+  var bridge = Lattice.grid(21, 8)
+  bridge.supports = [Support { joint: 0 }, Support { joint: 20, hold: :rolls_along_x }]
+  force = Vector { x: 0.0, y: -1.0 }
+  bridge.load_sets = [List.filled_by(19, at => Load { joint: at + 1, force })]
+
+  var growth = Growth(bridge, 1_000_000)
+  for _ in 0..5 { growth.step() }
+  show("growing", growth.frame)
+
+  // This strut is at the crown. If a cut is refused, nothing has changed, so growth can go on.
+  growth.cut(1083) catch refusal { Console.print("{refusal}") }
+  show("cut", growth.frame)
+
+  for _ in 0..2000 {
+    if growth.frame.is_settled() { break }
+    growth.step()
+  }
+
+  show("healed", growth.frame)
+}
+```
+```
+growing: 766 members, stiffness 94.4
+cut: 765 members, stiffness 91.9
+healed: 206 members, stiffness 103.9
+```
+
+The member goes at once and for good, whatever that costs in stiffness. The others all stay, with their strut numbers, and share the whole budget by the forces that they'd carry with the units that they had. Any that are left idle fade in later rounds. A cut counts as a round, and takes about as long as one. It adds a stage to the history, and the frame has to settle again.
+
+**A cut can't bring the frame down.** It's refused if one of your loads needs the member, or if a braced frame wouldn't be rigid without it. Pruned struts don't grow back, so an early cut has more to heal with, and is less often refused. After five rounds, any member of this bridge can be cut. Left to settle, it needs 10 of its 196 members, and with bracing 0.1 it needs 103 of 288.
+
 ## What you get
 | | |
 |-|-|
 | `frame.members` | Each has its `strut` number, `from`, `to`, `length`, `units` and `thickness()`. `tensions` has a force for each load set, negative for compression, and `effort()` is the root of the sum of their squares. |
-| `frame.history` | The `stiffness` and `member_count` at the start, and after each round. For one load, stiffness is its force over how far it sags. |
+| `frame.history` | The `stiffness` and `member_count` at the start, and after each round or cut. For one load, stiffness is its force over how far it sags. |
 | `frame.is_settled()` | False if the frame was still changing when the rounds ran out. |
 
 Or it fails with a `Refusal`, which prints as a sentence:
@@ -72,6 +115,9 @@ Or it fails with a `Refusal`, which prints as a sentence:
 | `:budget_too_small(least)` | There are fewer units than struts. |
 | `:not_rigid(joints)` | You asked for bracing, but those joints have struts and move freely. The refusals above come first. |
 | `:beyond_precision` | The sizes are too extreme for 64-bit floats. |
+| `:not_a_member(strut)` | You cut a strut that doesn't exist, or that's already been pruned or cut. |
+| `:needed_by_loads(strut, Loose { load_sets, free_joints })` | Without the member that you cut, the frame couldn't carry those sets, and those of its joints would move freely. |
+| `:needed_as_brace(strut, joints)` | The loads could do without the member that you cut, but the frame is braced, and those joints would move freely. |
 
 Struts are linear springs on frictionless pins, and never buckle. A frame is only sized for the loads that you gave, so it's a sketch, and no design for something that people will stand on.
 
@@ -81,13 +127,14 @@ On one core, with a few loads and no bracing, 200 joints grow in about 0.2 s, 80
 **Proved,** for any lattice and budget:
 - No call panics or runs forever. A large enough one can still run out of memory, or take longer than you'd wait. A `fade_below` or `bracing` outside 0 to 1, or a negative count, panics in your own code before the call, so check one that comes from a user.
 
-**Proved of every frame,** at the start and after each round:
+**Proved of every frame,** at the start and after each round or cut:
 - The members' units add up to exactly the budget, and each member has at least one.
 - With bracing, each member has its least share, whenever the budget covers those shares and a unit each. Working out the least shares is only tested.
 - The members are in the lattice's order, and no strut is there twice. Each has its strut's own joints and length, and a tension for each load set.
-- A frame starts with every strut, and one that's been pruned never comes back.
+- A frame starts with every strut, and one that's been pruned or cut never comes back.
 - The tensions and the last stage of the history were worked out from the very members and units that you get. That the arithmetic is right is only tested.
-- A round adds one stage to the history and leaves the earlier ones alone, or else fails with `:beyond_precision` and changes nothing. `grow` returns a frame only once it has settled or the rounds have run out.
+- A `step` adds one stage to the history and leaves the earlier ones alone, or else fails with `:beyond_precision` and changes nothing. `grow` returns a frame only once it has settled or the rounds have run out.
+- A cut takes away the member that you named and no other, adds one stage and leaves the earlier ones alone. Or else it's refused, and changes nothing. It's refused as `:not_a_member` exactly when the number isn't a present member's, and as `:needed_as_brace` only if you asked for bracing.
 
 **Checked on every call.** It's proved that no frame is returned without passing these checks. That the checks themselves give the right answers is only tested.
 - *Support.* The frame's struts carry, alone, each load that the starting lattice carried alone, and they carry the rest of each set together. It's also proved that a lattice is only called loose if it fails this same check, and that the refusal names at least one set and one joint.
@@ -101,6 +148,8 @@ On one core, with a few loads and no bracing, 200 joints grow in about 0.2 s, 80
 - Which struts fade, the order in which they're tried, the limit on detours and when a frame has settled.
 - Rigidity, the joints that a refusal lists and the braced shares agree with the textbook on random lattices. A tower and a bridge are rigid in every round by exact arithmetic.
 - A settled braced frame has no idle strut or joint that could go, and the tower and the bridge need few braces.
+- A member's cut is only refused if a load or the bracing needs it, or floats can't hold the answer. That, the sets and joints that the refusal lists, and the shares after a cut agree with the textbook on random lattices.
+- A frame has to settle again after a cut, and a bridge heals.
 - Frames without bracing are the same as before there was any.
 - Material follows the work, a known best frame is found, and pruning costs little stiffness. Nothing promises the stiffest frame possible.
 - Many loads in a set don't make growth much slower than one.

@@ -9,7 +9,7 @@ import ./springs { Shape, slight }
 // Loads that the frame has to be able to carry with no others on it.
 type Demand { load_set: Int, loads: List<Load> }
 
-// The sets of loads that a lattice can't carry, and all its joints that move freely, both in order.
+// The sets of loads that can't be carried, and the joints that move freely, both in order.
 pub data Loose { load_sets: List<Int>, free_joints: List<Int> }
 
 pub Loose is Shown {
