@@ -2,7 +2,7 @@
 
 ## Open questions about the spec
 - **Should a cut be able to bring the frame down?** The ticket says that the member goes "however hard it was working and whatever that costs in stiffness". But a load may need it (rule 2), and then no tensions could balance the loads (rule 4). Those rules come first, so that cut is refused.
-- **Should a cut be able to leave a braced frame floppy?** Rule 7 says no, and the ticket lets nothing else go with the member, not even an idle joint that it held. So that cut is refused too.
+- **Should a cut be able to leave a braced frame floppy?** Rule 7 says no, and the ticket lets nothing else go with the member, not even an idle joint that it held. So that cut is refused too. That's about a third of a settled braced bridge's members.
 
 ## Rules that must always hold
 1. The units in my frame add up to exactly my budget, after every round, and every member has at least one.
@@ -48,8 +48,7 @@ With bracing:
 - A settled frame has no strut or joint left that carries no force and could go.
 
 With cuts:
-- A cut counts as a round, so every rule above that holds after a round holds after a cut. It adds one stage, and the frame has to settle again.
-- The budget is shared out by the forces that the remaining members would carry with the units that they had before the cut. The limit on detours doesn't apply.
-- A cut is refused if the number isn't a present member's, or else if a load needs the member, or else if a braced frame wouldn't be rigid without it. Each sentence gives the number. Like a round, a cut can also be beyond precision.
-- A cut that a load can't spare is refused with the sets that would fall, and the frame's joints that would move freely. Joints that had already lost all their struts aren't listed.
+- A cut counts as a round, so every rule above that holds after a round holds after a cut. The limit on detours is only for pruning.
+- A cut that both a load and the bracing rule out is refused for the load. Like a round, a cut can also be refused as beyond precision.
+- When a load needs the member, the refusal leaves out free joints that had already lost all their struts.
 - A cut prunes nothing else, so if it's a braced frame's fiftieth round, that clear-out is skipped.
