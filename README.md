@@ -133,16 +133,25 @@ On one core, with a few loads and no bracing, 200 joints grow in about 0.2 s, 80
 - The members are in the lattice's order, and no strut is there twice. Each has its strut's own joints and length, and a tension for each load set.
 - A frame starts with every strut, and one that's been pruned or cut never comes back.
 - The tensions and the last stage of the history were worked out from the very members and units that you get. That the arithmetic is right is only tested.
-- A `step` adds one stage to the history and leaves the earlier ones alone, or else fails with `:beyond_precision` and changes nothing. `grow` returns a frame only once it has settled or the rounds have run out.
-- A cut takes away the member that you named and no other, adds one stage and leaves the earlier ones alone. Or else it's refused, and changes nothing. It's refused as `:not_a_member` exactly when the number isn't a present member's, and as `:needed_as_brace` only if you asked for bracing.
+
+**Proved of rounds and cuts:**
+- A `step` or a cut adds one stage to the history, and leaves the earlier ones alone. One that fails changes nothing.
+- A `step` can only fail with `:beyond_precision`.
+- `grow` returns a frame only once it has settled or the rounds have run out.
+- A cut takes away the member that you named, and no other.
+- A cut is refused as `:not_a_member` exactly when the number isn't a present member's, and as `:needed_as_brace` only if you asked for bracing. That a load or the bracing really needs the member is only tested.
 
 **Checked on every call.** It's proved that no frame is returned without passing these checks. That the checks themselves give the right answers is only tested.
-- *Support.* The frame's struts carry, alone, each load that the starting lattice carried alone, and they carry the rest of each set together. It's also proved that a lattice is only called loose if it fails this same check, and that the refusal names at least one set and one joint.
-- *Rigidity,* with bracing. No joint at which a member ends moves freely. It's also proved that a lattice is only refused as not rigid if you asked for bracing, and it fails this same check though it has the support and the budget. The refusal names at least one joint.
+- *Support.* If the starting lattice could carry a load by itself, so can the frame. It carries a set's other loads when they act together.
+- *Rigidity,* with bracing. No joint at which a member ends moves freely.
 - *Balance.* The tensions that you get balance the loads at every joint, to a millionth of the set's largest load.
 
+It's also proved that `Growth(…)`, which `grow` starts with, only refuses a lattice as `:loose` if it fails the check of support. It only refuses one as `:not_rigid` if you asked for bracing, and it has the support and the budget but fails the check of rigidity. Both refusals name at least one joint, and `:loose` names at least one set.
+
+**Rounded joints can fool the checks of support and rigidity.** Rounding to a few decimals, or to 32-bit floats, puts slight kinks in a slanted run of struts. A kink may then pass for a brace, or a sound lattice or cut may be refused. Rarely, a cut is accepted and the rounds after it keep failing with `:beyond_precision`. So work out your joints in 64-bit floats, near the origin, and don't round them. REVIEWS.md has examples.
+
 **Only tested:**
-- That a sound lattice does grow, and isn't refused as `:beyond_precision`. No proof says that a call succeeds.
+- That a sound lattice does grow, before or after a cut, and isn't refused as `:beyond_precision`. No proof says that a call succeeds.
 - Tensions, stiffness, refusals, free joints and pruning agree with a separate, textbook solver on random lattices, and with cases worked by hand.
 - A slight load keeps its struts beside much larger ones, and is refused if it has none.
 - Which struts fade, the order in which they're tried, the limit on detours and when a frame has settled.
