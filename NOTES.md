@@ -1,8 +1,7 @@
 # Notes
 
 ## Open questions about the spec
-- **Should a cut be able to bring the frame down?** The ticket says that the member goes "however hard it was working and whatever that costs in stiffness". But a load may need it (rule 2), and then no tensions could balance the loads (rule 4). Those rules come first, so that cut is refused.
-- **Should a cut be able to leave a braced frame floppy?** Rule 7 says no, and the ticket lets nothing else go with the member, not even an idle joint that it held. So that cut is refused too. That's about a third of a settled braced bridge's members.
+None.
 
 ## Rules that must always hold
 1. The units in my frame add up to exactly my budget, after every round, and every member has at least one.
@@ -16,10 +15,12 @@
 9. Bracing changes nothing unless I ask for it.
 10. After a cut, that member is gone for good, and the others are all still there until the next round or cut.
 11. A cut that's refused leaves the growth exactly as it was.
+12. A cut is refused if a load needs the member, and each load counts alone.
+13. A cut is refused if a braced frame wouldn't be rigid without the member.
 
 ## Other rules that a user would notice
 - "Any load" means each load. One that the starting lattice could carry alone can be carried alone by the frame. Loads that only ever stood by balancing each other, as on a see-saw, are accepted, and stay supported together.
-- Loads have to balance each other to 1e-10 of the largest, so that rounding isn't called looseness. A lighter load than that has to reach the see-saw through struts, but isn't noticed if it would tip it.
+- Loads have to balance each other to 1e-10 of the largest, so that rounding isn't called looseness. A hanging chain that's far from the origin may miss that, and be refused. A lighter load than that has to reach the see-saw through struts, but isn't noticed if it would tip it.
 - Floats can't tell a very slender lattice from a loose one, so it's refused as loose, though it would stand. A boom of 5,000 square bays with diagonals grows, and one of 8,000 is refused. Struts about 10,000 times shorter than their neighbors can also end in `:beyond_precision`, even once growth has begun.
 - An unbraced frame needn't be rigid, and only has to carry the loads that were given. A weight may end up on one upright strut, and a joint in a straight run may lose its idle brace. Nothing buckles or topples in this model.
 - A joint moves freely if it can start to move without stretching a strut, whether or not a load pushes it.
@@ -40,6 +41,7 @@
 - Struts that cross don't meet unless they share a joint. Repeated struts, repeated supports and unused joints are accepted.
 
 With bracing:
+- A braced frame has to be rigid, but needn't be stiff under a push that I didn't give.
 - A lattice that isn't rigid is refused, with the joints that have struts and move freely. The refusals for a flaw, looseness, no load and a small budget come first. A run that counts as straight isn't rigid without a brace.
 - A member's least share is bracing × budget × its length ÷ the total length of the present members, rounded down. It's worked out in floats, to 14 digits, so a share that's that close to a whole number counts as whole. The members that earn more share the rest by effort times length.
 - Where the budget can't give every member both its least share and one unit, each gets one unit, and the least shares are scaled down to fit.
