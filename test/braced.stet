@@ -1,6 +1,6 @@
-// Grows braced frames of up to 200 joints, as a user would. Their joints are at whole numbers, so
+// Grows braced frames of up to 400 joints, as a user would. Their joints are at whole numbers, so
 // rigidity can be checked exactly, with no floats.
-import struts { Growth, Lattice, Load, Member, Support, Vector }
+import struts { Frame, Growth, Lattice, Load, Member, Support, Vector }
 
 const budget = 1_000_000
 const prime = 1_000_000_007
@@ -17,6 +17,14 @@ fn bridge(columns: Size, rows: Size) -> Lattice {
   var lattice = Lattice.grid(columns, rows)
   lattice.supports = [Support { joint: 0 }, Support { joint: columns - 1, hold: :rolls_along_x }]
   lattice.load_sets = [List.filled_by(columns - 2, at => weight(at + 1))]
+  lattice
+}
+
+// A weight straight above the roller. It only needs a column, which is braced and tied to the pin.
+fn column(columns: Size, rows: Size, reach: Size) -> Lattice {
+  var lattice = Lattice.grid(columns, rows, reach)
+  lattice.supports = [Support { joint: 0 }, Support { joint: columns - 1, hold: :rolls_along_x }]
+  lattice.load_sets = [[weight(columns * rows - 1)]]
   lattice
 }
 
@@ -66,7 +74,7 @@ fn add_equation(edit pivots: Map<Int, List<Int>>, take row: List<Int>) {
   }
 }
 
-fn check(name: Str, lattice: Lattice) {
+fn check(name: Str, lattice: Lattice) -> Frame {
   var growth = Growth(lattice, budget, bracing: 0.1), checked_size = 0, growing = 0s
   loop {
     members = growth.frame.members
@@ -96,6 +104,13 @@ fn check(name: Str, lattice: Lattice) {
 
   Console.print("{name} has {members.size} members, and took {growing.ms()} ms")
   if growing > 10s { panic("growth was too slow") }
+  growth.frame
+}
+
+fn check_size(frame: Frame, most_members: Int, least_stiffness: F64) {
+  if frame.members.size > most_members { panic("it has too many members") }
+  stage = frame.history.last() else panic("a frame has a history")
+  if stage.stiffness < least_stiffness { panic("it isn't stiff enough") }
 }
 
 fn is_idle(member: Member) -> Bool { member.effort() < 1e-9 }
@@ -103,10 +118,14 @@ fn is_idle(member: Member) -> Bool { member.effort() < 1e-9 }
 fn ends_at(member: Member, joint: Int) -> Bool { member.from == joint or member.to == joint }
 
 fn main() {
-  check("the tower", tower(9, 15))
-  check("the bridge", bridge(21, 8))
-  check("a tower of 200 joints", tower(10, 20))
-  check("a bridge of 200 joints", bridge(25, 8))
+  check_size(check("the tower", tower(9, 15)), 60, 4600.0)
+  check_size(check("the bridge", bridge(21, 8)), 320, 104.0)
+  _ = check("a tower of 200 joints", tower(10, 20))
+  _ = check("a bridge of 200 joints", bridge(25, 8))
+  check_size(check("a column in 21 by 8", column(21, 8, 2)), 115, 18_000.0)
+  check_size(check("a column in 9 by 15", column(9, 15, 2)), 110, 4500.0)
+  check_size(check("a column in 20 by 20", column(20, 20, 2)), 180, 2450.0)
+  check_size(check("the same with reach 1", column(20, 20, 1)), 220, 2450.0)
 
   // This tries the check itself.
   if is_rigid(tower(9, 15), struts.grow(tower(9, 15), budget).members) {
