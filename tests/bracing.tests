@@ -210,3 +210,17 @@ test "a random lattice is braced in every round, or refused with the textbook's 
   frame = grow_checked(lattice, budget, bracing, fade_below)
   expect grow(lattice, budget, fade_below, bracing: bracing) == frame
 }
+
+// A strip two joints wide along two edges is enough, and has about 4 members for each column and
+// row.
+test "a weight above a support is braced by a few strips, and not by the whole grid" (seed: u32) {
+  var rng = random.new(seed)
+  (columns, rows) = (rng.between(6, 12), rng.between(6, 12))
+  var lattice = Lattice.grid(columns, rows, rng.between(1, 2))
+  var feet = [0, columns - 1]
+  rng.shuffle(edit feet)
+  lattice.supports = [Support { joint: feet[0] }, Support { joint: feet[1], hold: :rolls_along_x }]
+  lattice.load_sets = [[load((rows - 1) * columns + feet[rng.below(2)], 0.0, -1.0)]]
+  frame = grow(lattice, 1_000_000, bracing: [0.0, 0.1, 0.3][rng.below(3)])
+  expect frame.is_settled() and frame.members.size <= 5 * (columns + rows)
+}
