@@ -1,4 +1,4 @@
-// Grows braced frames of up to 400 joints, as a user would. Their joints are at whole numbers, so
+// Grows braced frames of up to 600 joints, as a user would. Their joints are at whole numbers, so
 // rigidity can be checked exactly, with no floats.
 import struts { Frame, Growth, Lattice, Load, Member, Support, Vector }
 
@@ -74,7 +74,7 @@ fn add_equation(edit pivots: Map<Int, List<Int>>, take row: List<Int>) {
   }
 }
 
-fn check(name: Str, lattice: Lattice) -> Frame {
+fn check(name: Str, lattice: Lattice, time_limit: Duration = 10s) -> Frame {
   var growth = Growth(lattice, budget, bracing: 0.1), checked_size = 0, growing = 0s
   loop {
     members = growth.frame.members
@@ -103,7 +103,7 @@ fn check(name: Str, lattice: Lattice) -> Frame {
   }
 
   Console.print("{name} has {members.size} members, and took {growing.ms()} ms")
-  if growing > 10s { panic("growth was too slow") }
+  if growing > time_limit { panic("growth was too slow") }
   growth.frame
 }
 
@@ -126,6 +126,7 @@ fn main() {
   check_size(check("a column in 9 by 15", column(9, 15, 2)), 110, 4500.0)
   check_size(check("a column in 20 by 20", column(20, 20, 2)), 180, 2450.0)
   check_size(check("the same with reach 1", column(20, 20, 1)), 220, 2450.0)
+  _ = check("a column in 30 by 20", column(30, 20, 3), 90s)
 
   // This tries the check itself.
   if is_rigid(tower(9, 15), struts.grow(tower(9, 15), budget).members) {
