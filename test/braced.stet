@@ -1,5 +1,6 @@
 // Grows braced frames of up to 600 joints, as a user would. Their joints are at whole numbers, so
 // rigidity can be checked exactly, with no floats.
+import random
 import struts { Frame, Growth, Lattice, Load, Member, Support, Vector }
 
 const budget = 1_000_000
@@ -87,6 +88,7 @@ fn check(name: Str, lattice: Lattice, time_limit: Duration = 10s) -> Frame {
     growing += Clock.monotonic() - start
   }
 
+  check_cuts(lattice, growth)
   members = growth.frame.members
   for idle in members.filter(is_idle) {
     if is_rigid(lattice, members.filter(member => member.strut != idle.strut)) {
@@ -105,6 +107,29 @@ fn check(name: Str, lattice: Lattice, time_limit: Duration = 10s) -> Frame {
   Console.print("{name} has {members.size} members, and took {growing.ms()} ms")
   if growing > time_limit { panic("growth was too slow") }
   growth.frame
+}
+
+// A cut has to be made just when the frame is rigid without the member.
+fn check_cuts(lattice: Lattice, growth: Growth) {
+  for member in growth.frame.members {
+    var other = copy growth
+    rest = growth.frame.members.filter(kept => kept.strut != member.strut)
+    other.cut(member.strut) catch _ {
+      if is_rigid(lattice, rest) { panic("a sound cut was refused") }
+      continue
+    }
+
+    if not is_rigid(lattice, rest) { panic("a cut left the frame floppy") }
+  }
+}
+
+// Most of a grid is idle under a weight that's nearly above a support. Pruning those parts can
+// leave chains of levers that are too soft for floats to tell from loose ones.
+fn random_column(edit rng: random.Rng) -> Lattice {
+  (columns, rows) = (rng.between(16, 26), rng.between(12, 18))
+  var lattice = column(columns, rows, rng.between(1, 2))
+  lattice.load_sets[0][0].force.x = [0.0, 0.01, -0.01][rng.below(3)]
+  lattice
 }
 
 fn check_size(frame: Frame, most_members: Int, least_stiffness: F64) {
@@ -127,6 +152,9 @@ fn main() {
   check_size(check("a column in 20 by 20", column(20, 20, 2)), 180, 2450.0)
   check_size(check("the same with reach 1", column(20, 20, 1)), 220, 2450.0)
   _ = check("a column in 30 by 20", column(30, 20, 3), 90s)
+
+  var rng = random.new(1)
+  for _ in 0..4 { _ = check("a random column", random_column(edit rng), 30s) }
 
   // This tries the check itself.
   if is_rigid(tower(9, 15), struts.grow(tower(9, 15), budget).members) {
