@@ -17,6 +17,7 @@ None.
 11. A cut that's refused leaves the growth exactly as it was.
 12. A cut is refused if a load needs the member, and each load counts alone.
 13. A cut is refused if a braced frame wouldn't be rigid without the member.
+14. A settled braced frame has no idle strut or joint that could go.
 
 ## Other rules that a user would notice
 - "Any load" means each load. One that the starting lattice could carry alone can be carried alone by the frame. Loads that only ever stood by balancing each other, as on a see-saw, are accepted, and stay supported together.
@@ -45,12 +46,13 @@ With bracing:
 - A lattice that isn't rigid is refused, with the joints that have struts and move freely. The refusals for a flaw, looseness, no load and a small budget come first. A run that counts as straight isn't rigid without a brace.
 - A member's least share is bracing × budget × its length ÷ the total length of the present members, rounded down. It's worked out in floats, to 14 digits, so a share that's that close to a whole number counts as whole. The members that earn more share the rest by effort times length.
 - Where the budget can't give every member both its least share and one unit, each gets one unit, and the least shares are scaled down to fit.
-- A faded strut only goes if the frame is rigid without it. A joint whose members have all faded goes with them on the same terms, and is tried before single struts are. If that leaves other such joints free to move, they go too.
-- Every fiftieth round is a clear-out. So is every tenth since the last pruning, so that a frame has one before it settles. Then a member has also faded if it doesn't earn its least share, and its effort is below the average. Every faded strut is tried, even if it was kept before, and the longest go first.
-- A settled frame has no strut or joint left that carries no force and could go.
+- A braced frame is only pruned in a clear-out, which is every tenth round, so it has one before it settles. A member has then also faded if it doesn't earn its least share, and its effort is below the average.
+- A joint has faded if all its members have, and goes with them if the frame is rigid without it. If that leaves other faded joints free to move, they go too.
+- In a clear-out that takes no joint, every faded strut is tried, longest first, and goes if the frame is rigid without it.
+- A clear-out's detours may add only half the work that it removes, plus 0.01% of the frame's.
 
 With cuts:
 - A cut counts as a round, so every rule above that holds after a round holds after a cut. The limit on detours is only for pruning.
 - A cut that both a load and the bracing rule out is refused for the load. Like a round, a cut can also be refused as beyond precision.
 - When a load needs the member, the refusal leaves out free joints that had already lost all their struts.
-- A cut prunes nothing else, so if it's a braced frame's fiftieth round, that clear-out is skipped.
+- A cut prunes nothing else, so if it's one of a braced frame's tenth rounds, that clear-out is skipped.

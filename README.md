@@ -49,11 +49,13 @@ var growth = struts.Growth(lattice, 10_000, bracing: 0.1)
 
 The braces come from your candidates, and are ordinary members. `bracing` is from 0 to 1, and says how thick the thinnest are. Each member gets at least bracing × budget × its length ÷ the total length of the members, rounded down, and those that earn more share the rest. If the budget is too tight for that and a unit each, the one unit comes first.
 
-**Try 0.1.** It costs 2 to 12% of the stiffness. The demo's tower goes from 14 members to 54, and keeps 92%. Less gives thinner braces, and often more of them, and 0 keeps them as thin as it can. 0.3 costs about a quarter of the stiffness, and near 1 the frame may end up weaker than it began.
+**Try 0.1.** It costs up to about 10% of the stiffness. The demo's tower goes from 14 members to 38, and keeps 93%. Less gives thinner braces, and often more of them, and 0 keeps them as thin as it can. 0.3 costs up to about 30%, and near 1 the frame may end up weaker than it began.
+
+**Idle joints go first, and the farthest go before the nearest.** A braced frame is pruned every tenth round. It loses the faded joints that it can do without, starting with those farthest from any load, support or working member. Single struts only go once no joint can. So a weight above a support gets a column, with a strip of braces beside it and a tie to the other support. That isn't the fewest braces possible, since nothing that's been pruned comes back. And each joint of a working member has to be braced, so a wide web of light members can keep as many idle ones between them.
 
 **A rigid frame can still buckle or sway.** Rigid only means that it doesn't fold. The braces aren't sized for any load, so a push that you didn't give may bend the frame a long way. If it has to stand up to wind, give the wind as a set of loads.
 
-On one core, 200 joints with a few loads are braced in about 1 s, or in 3 to 5 s with a reach of 3, and in 25 s with a strut between every two. 800 joints take about a minute.
+On one core, 200 joints with a few loads are braced in about 1 s, or in 3 s with a reach of 3, and in 20 s with a strut between every two. 800 joints take about half a minute.
 
 ## Cutting a member
 `growth.cut(strut)` takes out a member by its strut number, before any round or after the frame has settled. The rounds that follow grow around the break.
@@ -96,7 +98,7 @@ healed: 206 members, stiffness 103.9
 
 The member goes at once and for good, whatever that costs in stiffness. The others all stay, with their strut numbers, and share the whole budget by the forces that they'd carry with the units that they had. Any that are left idle fade in later rounds. A cut counts as a round, and takes about as long as one. It adds a stage to the history, and the frame has to settle again.
 
-**A cut can't bring the frame down.** It's refused if one of your loads needs the member, or if a braced frame wouldn't be rigid without it. Pruned struts don't grow back, so an early cut has more to heal with, and is less often refused. After five rounds, any member of this bridge can be cut. Left to settle, it needs 10 of its 196 members, and with bracing 0.1 it needs 103 of 288.
+**A cut can't bring the frame down.** It's refused if one of your loads needs the member, or if a braced frame wouldn't be rigid without it. Pruned struts don't grow back, so an early cut has more to heal with, and is less often refused. After five rounds, any member of this bridge can be cut. Left to settle, it needs 10 of its 196 members, and with bracing 0.1 it needs every one of its 259.
 
 ## What you get
 | | |
@@ -156,7 +158,8 @@ It's also proved that `Growth(…)`, which `grow` starts with, only refuses a la
 - A slight load keeps its struts beside much larger ones, and is refused if it has none.
 - Which struts fade, the order in which they're tried, the limit on detours and when a frame has settled.
 - Rigidity, the joints that a refusal lists and the braced shares agree with the textbook on random lattices. A tower and a bridge are rigid in every round by exact arithmetic.
-- A settled braced frame has no idle strut or joint that could go, and the tower and the bridge need few braces.
+- A settled braced frame has no idle strut or joint that could go, and only refuses to cut a member that it needs. That's checked by exact arithmetic on grids of up to 600 joints.
+- The tower and the bridge need few braces, and a weight above a support doesn't grow a thicket.
 - A member's cut is only refused if a load or the bracing needs it, or floats can't hold the answer. That, the sets and joints that the refusal lists, and the shares after a cut agree with the textbook on random lattices.
 - A frame has to settle again after a cut, and a bridge heals.
 - Frames without bracing are the same as before there was any.

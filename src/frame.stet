@@ -57,11 +57,9 @@ pub fn Frame.is_settled(self) -> Bool {
     and latest.stiffness <= earlier.stiffness * (1.0 + settling_gain)
 }
 
-// Says whether the next round is a tenth one since the last pruning. A frame can't settle without
+// Says whether the next round is the tenth, the twentieth or the like. A frame can't settle without
 // going through such a round.
-internal fn Frame.is_before_tenth_quiet_round(self) -> Bool {
-  @history.count(stage => stage.member_count == @members.size) % settling_rounds == 0
-}
+internal fn Frame.is_before_tenth_round(self) -> Bool { @history.size % settling_rounds == 0 }
 
 // Makes a member of each strut with its units, and solves them under every load set. Returns none
 // if floats aren't enough to balance the loads.

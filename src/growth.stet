@@ -44,9 +44,8 @@ pub const default_fade_below = 0.02
 const detour_ratio = 2.0
 const detour_slack = 1e-4
 
-// A dense lattice may lose a strut every few rounds for a long time, and is slow to solve until
-// it's cleared out. So that happens at least this often.
-const clear_out_rounds = 50
+// A clear-out takes many lightly loaded members at once, so their detours have to be shorter.
+const clear_out_detour_ratio = 0.5
 
 pub type Growth {
   pub readonly budget: Int,
@@ -166,17 +165,9 @@ pub fn Growth.step(edit self) fails Refusal {
   // A strut that has been pruned never comes back.
   claim every member in @frame.members { has_strut(old @frame.members, member.strut) }
 
-  is_clear_out = @is_clearing_out()
-  faded = @faded_members(is_clear_out)
-  due = faded.filter(member => is_clear_out or @is_due(member))
-  kept = faded.filter(member => not (is_clear_out or @is_due(member)))
+  due = @faded_members().filter(member => @is_due(member))
   var skeleton = @skeleton
-  skeleton.prune(
-    due.map(member => member.strut),
-    is_alive => @has_short_detours(is_alive),
-    kept.map(member => member.strut),
-  )
-
+  skeleton.prune(due.map(member => member.strut), is_alive => @has_short_detours(is_alive))
   @regrow(skeleton)
   for member in due { @faded_at[member.strut] = member.effort() }
 }
@@ -252,24 +243,18 @@ fn Growth.regrow(edit self, take skeleton: Skeleton) fails Refusal {
 // present forces.
 fn work_of(member: Member) -> F64 { member.effort() * member.length }
 
-// A brace's least share keeps it working a little, so it may never fade in the usual way. And a
-// brace may outlive the joint that it was kept for. So now and then, a braced frame clears out
-// both. If it did that in every round, the best braces would be gone before they were needed.
-fn Growth.is_clearing_out(self) -> Bool {
-  @bracing is not none
-    and (@frame.is_before_tenth_quiet_round() or @frame.history.size % clear_out_rounds == 0)
-}
-
 // Returns the members that have faded, idlest first, so that where a load needs one of several, the
-// best of them is kept. A clear-out puts the longest first, so that the braces stay close. It
-// leaves equal lengths in the lattice's order, so that the braces tend to stay on one side.
-fn Growth.faded_members(self, is_clear_out: Bool) -> List<Member> {
+// best of them is kept. With bracing it's longest first, so that the braces stay close, and equal
+// lengths are left in the lattice's order, so that the braces tend to stay on one side.
+fn Growth.faded_members(self) -> List<Member> {
   claim every member in result { member.is_of(@skeleton.lattice) }
 
   members = @frame.members
   average_effort = math.sum_of(members, member => member.effort()) / F64(members.size)
   work_per_unit = math.sum_of(members, work_of) / F64(@budget)
-  to_earn = if is_clear_out and @bracing is some(fraction) {
+
+  // A brace's least share keeps it working a little, so it may never fade in the usual way.
+  to_earn = if @bracing is some(fraction) {
     material.least_shares(@budget, members.map(member => member.length), fraction)
   } else {
     List.filled(members.size, 1)
@@ -282,11 +267,14 @@ fn Growth.faded_members(self, is_clear_out: Bool) -> List<Member> {
     if member.effort() < limit * average_effort { faded.push(member) }
   }
 
-  faded.sorted_by(member => if is_clear_out { -member.length } else { member.effort() })
+  faded.sorted_by(member => if @bracing is none { member.effort() } else { -member.length })
 }
 
-// Says whether a faded member is worth trying, outside a clear-out.
+// Says whether a faded member is worth trying in this round. A braced frame is only pruned in a
+// clear-out, every tenth round. If its joints went as each one faded, they'd leave a lace of holes,
+// and every joint that was left would be needed to hold that rigid.
 fn Growth.is_due(self, member: Member) -> Bool {
+  if @bracing is not none { return @frame.is_before_tenth_round() }
   earlier = @faded_at.get(member.strut) else return true
   member.effort() < earlier / 2.0
 }
@@ -298,7 +286,8 @@ fn Growth.has_short_detours(self, is_alive: [Bool]) -> Bool {
 
   survivors = @survivors(is_alive) else return false
   removed_work = math.sum_of(@frame.members.filter(member => not is_alive[member.strut]), work_of)
-  limit = math.sum_of(@frame.members, work_of) * (1.0 + detour_slack) + detour_ratio * removed_work
+  ratio = if @bracing is none { detour_ratio } else { clear_out_detour_ratio }
+  limit = math.sum_of(@frame.members, work_of) * (1.0 + detour_slack) + ratio * removed_work
   math.sum_of(survivors, work_of) <= limit
 }
 

@@ -86,11 +86,19 @@ test "a member that doesn't earn its least share fades in the tenth round, and n
   expect growth.struts_after_step() == [0, 1]
 }
 
-test "it also fades in the fiftieth round, however lately something was pruned" {
+test "it fades in any tenth round, however lately something was pruned" {
   var growth = braced_twins()
   for _ in 0..5 { growth.step() }
   earlier = Stage { stiffness: 1.0, member_count: 4 }
-  growth.frame.history = List.filled(43, earlier) + growth.frame.history
+  growth.frame.history = List.filled(each(3, 13, 43), earlier) + growth.frame.history
   expect growth.struts_after_step() == [0, 1, 2]
   expect growth.struts_after_step() == [0, 1]
+}
+
+test "a clear-out keeps a faded strut if its detour adds more than half its own work" {
+  (length, is_kept) = each((1.32, true), (1.34, false))
+  var growth = Growth(shortcut(length), 2020, 0.1, bracing: 0.0)
+  growth.set_units([1000, 1000, 20])
+  growth.frame.history = List.filled(10, growth.frame.history[0])
+  expect growth.struts_after_step().has(2) == is_kept
 }

@@ -27,7 +27,8 @@ pub fn unbraced_joints(lattice: Lattice, is_alive: [Bool]) -> List<Int> {
   })
 }
 
-// Returns the living struts at each joint that has some, and whose struts have all faded.
+// Returns the living struts at each joint that has some, and whose struts have all faded. Those
+// farthest from what has to be held come first, so that the ones that stay as braces are near it.
 pub fn faded_joints(lattice: Lattice, is_alive: [Bool], is_faded: [Bool]) -> List<List<Int>> {
   proved require lattice.has_its_joints(), is_alive.size == lattice.struts.size
   proved require is_faded.size == is_alive.size
@@ -42,7 +43,34 @@ pub fn faded_joints(lattice: Lattice, is_alive: [Bool], is_faded: [Bool]) -> Lis
     struts_at[strut.to].push(at)
   }
 
-  struts_at.filter(struts => not struts.is_empty() and struts.all(strut => is_faded[strut]))
+  is_working = struts_at.map(struts => struts.any(strut => not is_faded[strut]))
+  held = held_places(lattice, is_working)
+  List
+    .filled_by(struts_at.size, joint => joint)
+    .filter(joint => not (struts_at[joint].is_empty() or is_working[joint]))
+    .map(joint => (joint, distance_to_nearest(lattice.joints[joint], held)))
+    .sorted_by(((_, distance)) => -distance)
+    .map(((joint, _)) => struts_at[joint])
+}
+
+// Where the supports, the loads and the working joints are.
+fn held_places(lattice: Lattice, is_working: [Bool]) -> List<Vector> {
+  proved require lattice.has_its_joints(), is_working.size == lattice.joints.size
+
+  var is_held = copy is_working
+  for support in lattice.supports { is_held[support.joint] = true }
+  for loads in lattice.load_sets {
+    for load in loads { is_held[load.joint] = true }
+  }
+
+  List
+    .filled_by(is_held.size, joint => joint)
+    .filter(joint => is_held[joint])
+    .map(joint => lattice.joints[joint])
+}
+
+fn distance_to_nearest(place: Vector, others: [Vector]) -> F64 {
+  others.map(other => (other - place).length()).min() else F64.infinity()
 }
 
 // Takes away the joints that move freely, with their struts, until the rest is rigid. So an idle

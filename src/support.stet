@@ -100,30 +100,46 @@ pub fn Skeleton.remove(edit self, strut: Int) fails Loose | NotRigid {
 }
 
 // Removes each of the faded struts in turn, unless a load needs it, it's needed as a brace, or
-// `is_acceptable` rejects the struts that would be left. Whole runs are tried at once, since most
-// can go. The struts in `kept` faded earlier, and only go with a joint of a braced skeleton.
-pub fn Skeleton.prune(
-  edit self,
-  faded: [Int],
-  is_acceptable: fn([Bool]) -> Bool,
-  kept: [Int] = [],
-) {
+// `is_acceptable` rejects the struts that would be left. A braced skeleton loses whole joints
+// instead, if any can go. A joint can only go while there are struts to spare that brace the rest.
+pub fn Skeleton.prune(edit self, faded: [Int], is_acceptable: fn([Bool]) -> Bool) {
   proved require every strut in faded { 0 <= strut < @is_alive.size }
-  proved require every strut in kept { 0 <= strut < @is_alive.size }
 
   claim identical(@lattice, old @lattice) and identical(@demands, old @demands)
   claim @is_braced == old @is_braced and @is_alive.size == old @is_alive.size
 
   // Only faded struts are removed, and none comes back.
   claim every strut, alive in @is_alive {
-    alive == (old @is_alive)[strut]
-      or (not alive and (faded.has(strut) or (@is_braced and kept.has(strut))))
+    alive == (old @is_alive)[strut] or (not alive and faded.has(strut))
   }
 
   var is_faded = List.filled(@is_alive.size, false)
   mark(edit is_faded, faded)
-  if @is_braced { mark(edit is_faded, kept) }
-  cuts = @cuts(faded, is_faded)
+  if @is_braced {
+    was_alive = @is_alive
+    @try_in_turn(faded_joints(@lattice, @is_alive, is_faded), is_faded, is_acceptable)
+    if @is_alive != was_alive { return }
+  }
+
+  var singles = List<List<Int>>()
+  for strut in faded { singles.push([strut]) }
+  @try_in_turn(singles, is_faded, is_acceptable)
+}
+
+// Makes each of the cuts that it can, in order. Whole runs are tried at once, since most can go.
+fn Skeleton.try_in_turn(
+  edit self,
+  cuts: [List<Int>],
+  is_faded: [Bool],
+  is_acceptable: fn([Bool]) -> Bool,
+) {
+  proved require is_faded.size == @is_alive.size
+  proved require every struts in cuts { are_marked(struts, is_faded) }
+
+  claim identical(@lattice, old @lattice) and identical(@demands, old @demands)
+  claim @is_alive.size == old @is_alive.size
+  claim @is_braced == old @is_braced and only_lose(@is_alive, old @is_alive, is_faded)
+
   var done = 0, stride = cuts.size
   while done < cuts.size {
     decreases (cuts.size - done, stride)
@@ -138,22 +154,6 @@ pub fn Skeleton.prune(
       stride = run.size / 2
     }
   }
-}
-
-// Returns the sets of struts to try removing, in order. A braced skeleton's joints come first,
-// while there are still struts to spare that can brace the rest.
-fn Skeleton.cuts(self, faded: [Int], is_faded: [Bool]) -> List<List<Int>> {
-  proved require is_faded.size == @is_alive.size, are_marked(faded, is_faded)
-  claim every struts in result { are_marked(struts, is_faded) }
-
-  var cuts = List<List<Int>>()
-  if @is_braced {
-    cuts = faded_joints(@lattice, @is_alive, is_faded)
-    cuts.retain(struts => struts.any(strut => faded.has(strut)))
-  }
-
-  for strut in faded { cuts.push([strut]) }
-  cuts
 }
 
 // Makes the cuts, unless what's left wouldn't stand or isn't acceptable. Returns whether it did.

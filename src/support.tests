@@ -175,17 +175,28 @@ test "however light a load is, struts take it to a support or to a heavier load"
   }
 }
 
-test "a braced joint goes once all its struts have faded, even if some were kept before" {
+test "a braced joint goes once all its struts have faded, and single struts wait for that" {
   var lattice = bracket()
   lattice.joints.push(Vector { x: 4.0, y: 3.0 })
-  lattice.struts += [Strut { from: 1, to: 3 }, Strut { from: 2, to: 3 }]
+  lattice.struts += [Strut { from: 1, to: 3 }, Strut { from: 2, to: 3 }, lattice.struts[0]]
   var skeleton = Skeleton(lattice)
   skeleton.brace()
   skeleton.prune([2], _ => true)
-  skeleton.prune([], _ => true, kept: [2, 3])
-  expect skeleton.is_alive == [true, true, true, true]
-  skeleton.prune([3], _ => true, kept: [2])
-  expect skeleton.is_alive == [true, true, false, false]
+  expect skeleton.is_alive == [true, true, true, true, true]
+  skeleton.prune([4, 2, 3], _ => true)
+  expect skeleton.is_alive == [true, true, false, false, true]
+  skeleton.prune([4], _ => true)
+  expect skeleton.is_alive == [true, true, false, false, false]
+}
+
+test "of two idle joints that could brace a post, the nearer is kept" {
+  (left, right, is_left_kept) = each((-1.0, 2.0, true), (-2.0, 1.0, false))
+  joints = [(0.0, 0.0), (0.0, 2.0), (left, 2.0), (right, 2.0), (-3.0, 0.0), (3.0, 0.0)]
+  struts = [(0, 1), (2, 1), (2, 0), (2, 4), (3, 1), (3, 0), (3, 5)]
+  var skeleton = Skeleton(sketch(joints, struts, [0, 4, 5], [load(1, 0.0, -1.0)]))
+  skeleton.brace()
+  skeleton.prune([1, 2, 3, 4, 5, 6], _ => true)
+  expect skeleton.is_alive[1..] == List.filled(3, is_left_kept) + List.filled(3, not is_left_kept)
 }
 
 test "a braced skeleton stays rigid, and keeps no faded strut or joint that could go" (seed: u32) {
@@ -195,7 +206,12 @@ test "a braced skeleton stays rigid, and keeps no faded strut or joint that coul
   rng.shuffle(edit faded)
   var skeleton = Skeleton(lattice)
   skeleton.brace()
-  skeleton.prune(faded, _ => true)
-  expect model.stands_braced(lattice, skeleton.is_alive)
+  loop {
+    was_alive = skeleton.is_alive
+    skeleton.prune(faded, _ => true)
+    expect model.stands_braced(lattice, skeleton.is_alive)
+    if skeleton.is_alive == was_alive { break }
+  }
+
   expect model.spare_parts(lattice, skeleton.is_alive, faded) == []
 }

@@ -92,7 +92,7 @@ test "a strut that's been pruned can't be cut, and the frame stays settled" {
 }
 
 test "a bridge heals after a cut at its crown" {
-  (is_braced, member_count, least_stiffness) = each((false, 766, 95.0), (true, 874, 90.0))
+  (is_braced, member_count, least_stiffness) = each((false, 766, 95.0), (true, 1093, 90.0))
   var bridge = Lattice.grid(21, 8)
   bridge.supports = [Support { joint: 0 }, Support { joint: 20, hold: :rolls_along_x }]
   bridge.load_sets = [List.filled_by(19, at => load(at + 1, 0.0, -1.0))]
