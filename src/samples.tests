@@ -68,3 +68,19 @@ pub fn see_saw() -> Lattice {
   loads = [load(1, 0.0, -1.0), load(2, 0.0, -1.0)]
   sketch([(0.0, 3.0), (-4.0, 0.0), (4.0, 0.0)], [(0, 1), (0, 2), (1, 2)], [0], loads)
 }
+
+// A grid with pins at the ends of its bottom row, and a weight on each of these joints.
+pub fn span(columns: Size, rows: Size, reach: Size, loaded: [Int]) -> Lattice {
+  Lattice {
+    ..Lattice.grid(columns, rows, reach),
+    supports: [Support { joint: 0 }, Support { joint: columns - 1 }],
+    load_sets: [loaded.map(joint => load(joint, 0.0, -1.0))],
+  }
+}
+
+// Turns the joints about the origin, and leaves the loads as they are.
+pub fn tilted(take lattice: Lattice, degrees: F64) -> Lattice {
+  turn = Vector { x: degrees.to_radians().cos(), y: degrees.to_radians().sin() }
+  for edit joint in lattice.joints { joint = joint.rotate(turn) }
+  lattice
+}
