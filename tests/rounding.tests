@@ -1,6 +1,7 @@
 // Lattices whose joints were rounded, as a drawing or a game gives them. That puts slight kinks in
 // their slanted runs of struts.
-import struts { Frame, Growth, Lattice }
+import random
+import struts { Fraction, Frame, Growth, Lattice }
 import ../src/samples { span, tilted }
 
 type Rounding = decimals(Int) | to_f32
@@ -39,4 +40,44 @@ test "a frame that a cut leaves hanging by its kinks goes on to settle" {
   growth.cut(strut)
   settle(edit growth)
   expect last_stiffness(growth.frame) < 0.001
+}
+
+// A tilted span with weights along its bottom, or on a joint or two above that.
+fn random_span(edit rng: random.Rng) -> Lattice {
+  (columns, rows, reach) = (rng.between(4, 9), rng.between(3, 5), rng.between(1, 2))
+  loaded = List.filled_by(rng.between(1, 2), _ => rng.between(columns, columns * rows - 1))
+  lattice = if rng.chance(0.5) {
+    deck(columns, rows, reach)
+  } else {
+    span(columns, rows, reach, loaded)
+  }
+
+  tilted(lattice, 1.0 + 88.0 * rng.float())
+}
+
+fn random_rounding(edit rng: random.Rng) -> Rounding {
+  if rng.chance(0.15) { :to_f32 } else { :decimals(rng.between(4, 10)) }
+}
+
+// Makes the cut that leaves the least stiffness, of those that aren't refused.
+fn cut_worst(edit growth: Growth) {
+  before = copy growth
+  for member in before.frame.members {
+    var other = copy before
+    other.cut(member.strut) catch _ { continue }
+    if last_stiffness(other.frame) < last_stiffness(growth.frame) { growth = other }
+  }
+}
+
+test "growth goes on after the worst cuts that are accepted, however the joints were rounded" {
+  set_time_limit(120s)
+  var rng = random.new(each(0..60))
+  lattice = rounded(random_span(edit rng), random_rounding(edit rng))
+  bracing: Fraction? = if rng.chance(0.3) { [0.0, 0.1][rng.below(2)] } else { none }
+  var growth = Growth(lattice, [10_000, 1_000_000, 1_000_000_000][rng.below(3)], bracing: bracing)
+  settle(edit growth)
+  for _ in 0..3 {
+    cut_worst(edit growth)
+    settle(edit growth)
+  }
 }
