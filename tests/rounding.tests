@@ -81,3 +81,13 @@ test "growth goes on after the worst cuts that are accepted, however the joints 
     settle(edit growth)
   }
 }
+
+test "grids that were rounded to eight decimals keep their stiffness" {
+  (lattice, least) = each(
+    (tilted(span(7, 4, 2, [20]), 15.0), 78_000.0),
+    (tilted(span(5, 3, 2, [6, 12]), 35.0), 67_000.0),
+  )
+
+  frame = struts.grow(rounded(lattice, :decimals(8)), 1_000_000)
+  expect frame.is_settled() and last_stiffness(frame) >= least
+}
