@@ -91,3 +91,21 @@ test "grids that were rounded to eight decimals keep their stiffness" {
   frame = struts.grow(rounded(lattice, :decimals(8)), 1_000_000)
   expect frame.is_settled() and last_stiffness(frame) >= least
 }
+
+// A run that has lost the brace at its kink gives up its force in the rounds that follow.
+test "however the joints were rounded, only pruning costs stiffness, and it costs little" {
+  set_time_limit(120s)
+  var rng = random.new(each(0..400))
+  lattice = random_span(edit rng)
+
+  // Eight or nine decimals give kinks that the solver can only half see. So can two kinks of five.
+  rounding: Rounding = each(:decimals(5), :decimals(8), :decimals(9), random_rounding(edit rng))
+  frame = struts.grow(rounded(lattice, rounding), 1_000_000)
+  for round in 1..frame.history.size {
+    (earlier, later) = (frame.history[round - 1], frame.history[round])
+    kept = if later.member_count == earlier.member_count { 0.9999 } else { 0.95 }
+    expect later.stiffness >= kept * earlier.stiffness
+  }
+
+  expect frame.history.all(stage => last_stiffness(frame) >= 0.95 * stage.stiffness)
+}
