@@ -18,6 +18,7 @@ None.
 12. A cut is refused if a load needs the member, and each load counts alone.
 13. A cut is refused if a braced frame wouldn't be rigid without the member.
 14. A settled braced frame has no idle strut or joint that could go.
+15. At ordinary sizes, growth can go on after any cut that's accepted.
 
 ## Other rules that a user would notice
 - "Any load" means each load. One that the starting lattice could carry alone can be carried alone by the frame. Loads that only ever stood by balancing each other, as on a see-saw, are accepted, and stay supported together.

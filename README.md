@@ -150,7 +150,7 @@ On one core, with a few loads and no bracing, 200 joints grow in about 0.2 s, 80
 
 It's also proved that `Growth(…)`, which `grow` starts with, only refuses a lattice as `:loose` if it fails the check of support. It only refuses one as `:not_rigid` if you asked for bracing, and it has the support and the budget but fails the check of rigidity. Both refusals name at least one joint, and `:loose` names at least one set.
 
-**Rounded joints can fool the checks of support and rigidity.** Rounding to a few decimals, or to 32-bit floats, puts slight kinks in a slanted run of struts. A kink may then pass for a brace, or a sound lattice or cut may be refused. Rarely, a cut is accepted and the rounds after it keep failing with `:beyond_precision`. So work out your joints in 64-bit floats, near the origin, and don't round them. REVIEWS.md has examples.
+**Rounded joints can fool the checks of support and rigidity.** Rounding to a few decimals, or to 32-bit floats, puts slight kinks in a slanted run of struts. A kink may then pass for a brace, or a sound lattice or cut may be refused. So work out your joints in 64-bit floats, near the origin, and don't round them. REVIEWS.md has examples.
 
 **Only tested:**
 - That a sound lattice does grow, before or after a cut, and isn't refused as `:beyond_precision`. No proof says that a call succeeds.
@@ -161,7 +161,7 @@ It's also proved that `Growth(…)`, which `grow` starts with, only refuses a la
 - A settled braced frame has no idle strut or joint that could go, and only refuses to cut a member that it needs. That's checked by exact arithmetic on grids of up to 600 joints.
 - The tower and the bridge need few braces, and a weight above a support doesn't grow a thicket.
 - A member's cut is only refused if a load or the bracing needs it, or floats can't hold the answer. That, the sets and joints that the refusal lists, and the shares after a cut agree with the textbook on random lattices.
-- A frame has to settle again after a cut, and a bridge heals.
+- A frame has to settle again after a cut, and a bridge heals. Growth goes on after the worst cuts of grids whose joints were rounded.
 - Frames without bracing are the same as before there was any.
 - Material follows the work, a known best frame is found, and pruning costs little stiffness. Nothing promises the stiffest frame possible.
 - Many loads in a set don't make growth much slower than one.

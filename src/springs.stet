@@ -9,7 +9,12 @@ import ./lattice { Lattice, Load, Vector, are_on_joints }
 
 // The square root of a tether's stiffness, as a fraction of that of its joint's stiffest strut. It
 // has to be well above a float's rounding, and well below the softest way in which a frame bends.
-const tether = 1e-9
+const usual_tether = 1e-9
+
+// Rounded joints put slight kinks in a frame, which give it softer ways to bend than that. Where
+// the usual tethers get in the way of those, the frame is solved again with these. They're too near
+// a float's rounding for everyday use.
+const fine_tether = 1e-13
 
 // The force that may be left over at a joint, as a fraction of the largest net force, before the
 // tensions are corrected again.
@@ -17,8 +22,11 @@ const wanted_imbalance = 1e-11
 
 const max_corrections = 6
 
-// A load is carried if no tether takes more than this fraction of it. It has to be below `tether`,
-// or what's let through could pull hard on a run of struts that's only kinked by rounding.
+// If more than this is still left over after the corrections, the fine tethers are tried.
+const tolerated_imbalance = 1e-9
+
+// A load is carried if no tether takes more than this fraction of it. It has to be below
+// `usual_tether`, or what's let through could pull hard on a run that's only kinked by rounding.
 const carried_tolerance = 1e-10
 
 // A load is plainly carried if it does at most this much work along each of a shape's motions. One
@@ -43,6 +51,7 @@ pub type Springs {
   joints: List<Joint>,
   springs: List<Spring>,
   pub readonly strut_count: Size,
+  tether: F64,
   factor: Factor,
 }
   claim @factor.column_count() == 2 * @joints.size
@@ -86,8 +95,8 @@ fn assemble(lattice: Lattice, roots: [F64]) -> Springs {
     if stiffest[joint] > 0.0 { joints[joint].scale = stiffest[joint] }
   }
 
-  factor = factor_of(joints, springs)
-  Springs { joints, springs, strut_count: roots.size, factor }
+  factor = factor_of(joints, springs, usual_tether)
+  Springs { joints, springs, strut_count: roots.size, tether: usual_tether, factor }
 }
 
 // The same springs, with a pin at each load's joint.
@@ -96,8 +105,22 @@ fn Springs.pinned_at(self, loads: [Load]) -> Springs {
   claim result.joint_count() == @joint_count()
 
   joints = with_pins(@joints, loads)
-  factor = factor_of(joints, @springs)
-  Springs { joints, springs: @springs, strut_count: @strut_count, factor }
+  factor = factor_of(joints, @springs, @tether)
+  Springs { joints, springs: @springs, strut_count: @strut_count, tether: @tether, factor }
+}
+
+// The same springs, on the fine tethers.
+fn Springs.finer(self) -> Springs {
+  claim result.joint_count() == @joint_count() and result.strut_count == @strut_count
+
+  factor = factor_of(@joints, @springs, fine_tether)
+  Springs {
+    joints: @joints,
+    springs: @springs,
+    strut_count: @strut_count,
+    tether: fine_tether,
+    factor,
+  }
 }
 
 // Claims call `pinned_at`, so it has to be proved to return. That only works while it and
@@ -111,7 +134,7 @@ fn with_pins(take joints: List<Joint>, loads: [Load]) -> List<Joint> {
   joints
 }
 
-fn factor_of(joints: [Joint], springs: [Spring]) -> Factor {
+fn factor_of(joints: [Joint], springs: [Spring], tether: F64) -> Factor {
   proved require are_between_joints(springs, joints.size),
     every joint in joints { joint.column + 1 < 2 * joints.size }
 
@@ -217,11 +240,30 @@ pub fn Springs.tensions(self, forces: [Vector]) -> List<F64> {
   proved require forces.size == @joint_count()
   claim result.size == @strut_count
 
-  var tensions = List.filled(@strut_count, 0.0)
   largest = forces.map(force => force.max_abs_component()).max() else 0.0
-  if largest == 0.0 { return tensions }
+  if largest == 0.0 { return List.filled(@strut_count, 0.0) }
 
-  var unbalanced = forces.map(force => force / largest)
+  relative = forces.map(force => force / largest)
+  var best = @attempt(relative)
+  if not are_within(best.unbalanced, tolerated_imbalance) {
+    finer = @finer().attempt(relative)
+
+    // Large tensions leave that much by rounding alone, and then the first answer is as good.
+    if longest(finer.unbalanced) < longest(best.unbalanced) / 10.0 { best = finer }
+  }
+
+  best.tensions.map(tension => tension * largest)
+}
+
+// Each strut's tension, and the force that those leave over at each joint.
+type Attempt { tensions: List<F64>, unbalanced: List<Vector> }
+
+// The forces should be about 1 at most.
+fn Springs.attempt(self, forces: [Vector]) -> Attempt {
+  proved require forces.size == @joint_count()
+  claim result.tensions.size == @strut_count
+
+  var tensions = List.filled(@strut_count, 0.0), unbalanced = copy forces
   for _ in 0..max_corrections {
     // Even a rounding error sends a loose joint a long way on its tether, which would drown the
     // struts' stretches. So the tethers' part is taken out first.
@@ -238,8 +280,10 @@ pub fn Springs.tensions(self, forces: [Vector]) -> List<F64> {
     if are_within(unbalanced, wanted_imbalance) { break }
   }
 
-  tensions.map(tension => tension * largest)
+  Attempt { tensions, unbalanced }
 }
+
+fn longest(forces: [Vector]) -> F64 { forces.map(force => force.length()).max() else 0.0 }
 
 // This is false for a NaN.
 fn are_within(forces: [Vector], limit: F64) -> Bool { forces.all(force => force.length() <= limit) }
@@ -281,7 +325,7 @@ fn Springs.tether_forces(self, forces: [Vector]) -> List<Vector> {
 
   moves = @displacements(forces)
   List.filled_by(moves.size, at => {
-    root = tether * @joints[at].scale
+    root = @tether * @joints[at].scale
     moves[at] * root * root
   })
 }

@@ -69,3 +69,10 @@ test "the quick check of a load never differs from solving for it" (seed: u32) {
     expect shape.yielding_joint(loads) == shape.springs.most_yielding(loads)
   }
 }
+
+test "thin struts carry a load across a slight kink, though thick ones end at its joint" {
+  // The thick strut runs along the line, and the thin ones are 1e-6 out of it.
+  joints = [(-1.0, 1e-6), (0.0, 0.0), (1.0, 1e-6), (2.0, 0.0)]
+  line = sketch(joints, [(0, 1), (1, 2), (1, 3)], [0, 2, 3], [load(1, 0.0, -1.0)])
+  expect are_near(solved(line, [1, 1, each(1, 1_000_000, 4_000_000_000)]), [5e5, 5e5, 0.0], 0.01)
+}
