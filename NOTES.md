@@ -33,6 +33,7 @@ None.
 - A strut has also faded if it earns less than one unit, and its effort is below the average.
 - Faded struts are tried idlest first. Where only one of two mirror images can go, one does, so a symmetric lattice can grow a lopsided frame.
 - A faded strut is also kept if its force would take a long detour. A round's pruning may add no more work than twice what it removes, plus 0.01% of the frame's.
+- A faded strut is also kept if it braces a kink in a working run, down to about 1e-13 of the frame's largest force. So a frame with rounded joints has some members of one unit that the straight frame wouldn't.
 - A faded strut that was kept is tried again once its effort has halved.
 - A frame has settled after ten rounds that prune nothing and gain no more than 0.001% in stiffness. Stiffness can dip in a round, through pruning or rounding.
 - With several loads, stiffness is the sum of the squared forces on the joints over the sum of force times distance moved. What a support takes directly is left out.

@@ -163,6 +163,6 @@ It's also proved that `Growth(…)`, which `grow` starts with, only refuses a la
 - A member's cut is only refused if a load or the bracing needs it, or floats can't hold the answer. That, the sets and joints that the refusal lists, and the shares after a cut agree with the textbook on random lattices.
 - A frame has to settle again after a cut, and a bridge heals. Growth goes on after the worst cuts of grids whose joints were rounded.
 - Frames without bracing are the same as before there was any.
-- Material follows the work, a known best frame is found, and pruning costs little stiffness. Nothing promises the stiffest frame possible.
+- Material follows the work, a known best frame is found, and pruning costs little stiffness. That holds for rounded joints too. Nothing promises the stiffest frame possible.
 - Many loads in a set don't make growth much slower than one.
 - Odd numbers get a refusal or a frame that balances, and each refusal's sentence says what's wrong.

@@ -2,6 +2,7 @@
 // among the rest by how hard they worked, and solves the new frame.
 import math
 import ./frame { Frame, Member, are_in_order, are_solved, has_strut, measure, solve_members }
+import ./kinks
 import ./lattice { Flaw, Lattice }
 import ./material
 import ./rigidity { is_rigid }
@@ -280,7 +281,8 @@ fn Growth.is_due(self, member: Member) -> Bool {
 }
 
 // A thin strut that braces a slight kink in a thick one may be all that saves the frame from huge
-// forces elsewhere. The loads would still be supported without it, but barely.
+// forces elsewhere. The loads would still be supported without it, but barely. Where the kink is
+// too slight for the solver to show the whole detour, that counts as a long one.
 fn Growth.has_short_detours(self, is_alive: [Bool]) -> Bool {
   require is_alive.size == @skeleton.is_alive.size
 
@@ -289,6 +291,7 @@ fn Growth.has_short_detours(self, is_alive: [Bool]) -> Bool {
   ratio = if @bracing is none { detour_ratio } else { clear_out_detour_ratio }
   limit = math.sum_of(@frame.members, work_of) * (1.0 + detour_slack) + ratio * removed_work
   math.sum_of(survivors, work_of) <= limit
+    and not kinks.overlooks_more(@skeleton.lattice, @frame.members, survivors)
 }
 
 // Returns the living members, with their present units and the forces that they'd carry alone.

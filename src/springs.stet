@@ -418,3 +418,14 @@ pub fn Shape.largest_force(self, loads: [Load]) -> F64 {
 
   @springs.largest_force(loads)
 }
+
+// Returns the most of these forces that a joint leaves on its usual tether, but not on a fine one.
+// That's the part which only a very slight kink could carry.
+pub fn Shape.force_on_kinks(self, forces: [Vector]) -> F64 {
+  proved require forces.size == @joint_count()
+
+  (usual, fine) = (@springs.uncarried(forces), @springs.finer().uncarried(forces))
+
+  // The fine solve is only good to a few digits, so it's given a wide margin.
+  List.filled_by(usual.size, at => usual[at].length() - 2.0 * fine[at].length()).max() else 0.0
+}
