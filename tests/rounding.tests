@@ -109,3 +109,29 @@ test "however the joints were rounded, only pruning costs stiffness, and it cost
 
   expect frame.history.all(stage => last_stiffness(frame) >= 0.95 * stage.stiffness)
 }
+
+// Some of a small grid's struts. They carry its load with no force above 1.37, and don't need
+// strut 26, which is at position 12.
+fn sparse_span() -> Lattice {
+  var lattice = rounded(tilted(span(4, 5, 1, [16]), 30.0), :to_f32)
+  kept = [
+    1, 2, 11, 12, 14, 19, 20, 21, 22, 23, 24, 25, 26, 27, 28, 30, 32, 33, 34, 36, 37, 38, 40, 41,
+    43, 45, 47, 50, 52, 53,
+  ]
+  lattice.struts = kept.map(strut => lattice.struts[strut])
+  lattice
+}
+
+test "a member that no load needs can be cut, though that leaves a slight kink unbraced" {
+  var growth = Growth(sparse_span(), 1_000_000)
+  expect (growth.frame.members[12].from, growth.frame.members[12].to) == (8, 9)
+  growth.cut(12)
+  expect growth.frame.members.size == 29
+}
+
+test "the lattice without that member grows" {
+  var lattice = sparse_span()
+  _ = lattice.struts.remove(12)
+  frame = struts.grow(lattice, 1_000_000)
+  expect frame.is_settled() and last_stiffness(frame) >= 9000.0
+}
