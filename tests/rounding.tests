@@ -2,6 +2,7 @@
 // their slanted runs of struts.
 import random
 import struts { Fraction, Frame, Growth, Lattice }
+import ../src/model
 import ../src/samples { span, tilted }
 
 type Rounding = decimals(Int) | to_f32
@@ -134,4 +135,38 @@ test "the lattice without that member grows" {
   _ = lattice.struts.remove(12)
   frame = struts.grow(lattice, 1_000_000)
   expect frame.is_settled() and last_stiffness(frame) >= 9000.0
+}
+
+// Says by the textbook whether the loads rest on a part of the lattice that's rigid. Slight kinks
+// can't change that, whatever they do to the loose parts around it.
+fn has_rigid_core(lattice: Lattice) -> Bool {
+  var is_alive = lattice.struts.map(_ => true)
+  loop {
+    unbraced = model.unbraced_joints(lattice, is_alive)
+    if unbraced.is_empty() { break }
+    for joint in unbraced {
+      for strut in model.struts_at(lattice, is_alive, joint) { is_alive[strut] = false }
+    }
+  }
+
+  balanceable = model.Balanceable(lattice, is_alive)
+  lattice.load_sets[0].all(load => balanceable.has(lattice, [load]))
+}
+
+test "struts that carry the loads with and without their kinks are never called loose" {
+  set_time_limit(120s)
+  var rng = random.new(1), sound_count = 0
+  for _ in 0..300 {
+    var lattice = random_span(edit rng)
+
+    // About two struts for each joint leaves some parts rigid, and some not.
+    fraction = min(1.0, 2.2 * F64(lattice.joints.size) / F64(lattice.struts.size))
+    lattice.struts.retain(_ => rng.chance(fraction))
+    if not has_rigid_core(lattice) { continue }
+    sound_count += 1
+    for places in 3..=13 { _ = Growth(rounded(lattice, :decimals(places)), 1_000_000) }
+    _ = Growth(rounded(lattice, :to_f32), 1_000_000)
+  }
+
+  expect sound_count >= 30
 }
