@@ -19,11 +19,12 @@ None.
 13. A cut is refused if a braced frame wouldn't be rigid without the member.
 14. A settled braced frame has no idle strut or joint that could go.
 15. At ordinary sizes, growth can go on after any cut that's accepted.
+16. Within the README's limits, struts that carry my loads both with and without their slight kinks aren't called loose.
 
 ## Other rules that a user would notice
 - "Any load" means each load. One that the starting lattice could carry alone can be carried alone by the frame. Loads that only ever stood by balancing each other, as on a see-saw, are accepted, and stay supported together.
 - Loads have to balance each other to 1e-10 of the largest, so that rounding isn't called looseness. A hanging chain that's far from the origin may miss that, and be refused. A lighter load than that has to reach the see-saw through struts, but isn't noticed if it would tip it.
-- Floats can't tell a very slender lattice from a loose one, so it's refused as loose, though it would stand. A boom of 5,000 square bays with diagonals grows, and one of 8,000 is refused. Struts about 10,000 times shorter than their neighbors can also end in `:beyond_precision`, even once growth has begun.
+- Floats can't tell a very slender lattice from a loose one, so it's refused as loose, though it would stand. A boom of 5,000 square bays with diagonals grows, and one of 12,000 is refused. Struts about 10,000 times shorter than their neighbors can also end in `:beyond_precision`, even once growth has begun.
 - An unbraced frame needn't be rigid, and only has to carry the loads that were given. A weight may end up on one upright strut, and a joint in a straight run may lose its idle brace. Nothing buckles or topples in this model.
 - A joint moves freely if it can start to move without stretching a strut, whether or not a load pushes it.
 - A budget that's less than the number of struts is refused, since every candidate starts with a whole unit. Smaller units get around that.

@@ -100,6 +100,16 @@ The member goes at once and for good, whatever that costs in stiffness. The othe
 
 **A cut can't bring the frame down.** It's refused if one of your loads needs the member, or if a braced frame wouldn't be rigid without it. Pruned struts don't grow back, so an early cut has more to heal with, and is less often refused. After five rounds, any member of this bridge can be cut. Left to settle, it needs 10 of its 196 members, and with bracing 0.1 it needs every one of its 259.
 
+## Rounded joints
+Rounding to a few decimals, or to 32-bit floats, puts slight kinks in a slanted run of struts. **Every kink is taken as meant,** so the frame is judged with its joints exactly where you put them.
+- A kink can hold a load or brace a joint, however weakly. So a cut that would bring down the straight frame may be accepted, and leave huge forces and next to no stiffness. Growth still goes on.
+- A run that only carries the loads when it's straight needs a brace at its kink, or it's loose.
+
+Floats limit that rule:
+- A kink of less than about a millionth of its struts' length can't hold a load across it, or brace its joint. Nor can a chain of kinks or levers that adds up to as little.
+- Struts that carry your loads both with and without their kinks aren't called loose, as long as no force is more than about 100 times the load either way. Past that, they may be.
+- Pruning keeps the brace at a kink of down to about 1e-12, which is why rounding costs little stiffness. But if your lattice or your cut leaves a kink of about 1e-8 or less with no brace, the run may count as straight at first, and lose its stiffness later.
+
 ## What you get
 | | |
 |-|-|
@@ -150,11 +160,10 @@ On one core, with a few loads and no bracing, 200 joints grow in about 0.2 s, 80
 
 It's also proved that `Growth(…)`, which `grow` starts with, only refuses a lattice as `:loose` if it fails the check of support. It only refuses one as `:not_rigid` if you asked for bracing, and it has the support and the budget but fails the check of rigidity. Both refusals name at least one joint, and `:loose` names at least one set.
 
-**Rounded joints can fool the checks of support and rigidity.** Rounding to a few decimals, or to 32-bit floats, puts slight kinks in a slanted run of struts. A kink may then pass for a brace, or a sound lattice or cut may be refused. So work out your joints in 64-bit floats, near the origin, and don't round them. REVIEWS.md has examples.
-
 **Only tested:**
 - That a sound lattice does grow, before or after a cut, and isn't refused as `:beyond_precision`. No proof says that a call succeeds.
 - Tensions, stiffness, refusals, free joints and pruning agree with a separate, textbook solver on random lattices, and with cases worked by hand.
+- Slight kinks don't get a sound lattice called loose.
 - A slight load keeps its struts beside much larger ones, and is refused if it has none.
 - Which struts fade, the order in which they're tried, the limit on detours and when a frame has settled.
 - Rigidity, the joints that a refusal lists and the braced shares agree with the textbook on random lattices. A tower and a bridge are rigid in every round by exact arithmetic.

@@ -29,6 +29,11 @@ const tolerated_imbalance = 1e-9
 // `usual_tether`, or what's let through could pull hard on a run that's only kinked by rounding.
 const carried_tolerance = 1e-10
 
+// A slight kink leaves up to half of `usual_tether` times the struts' forces on the tethers, though
+// the struts could carry that too. So if they take no more than this, the fine tethers decide. It
+// has to be below the imbalance that a frame is allowed, in case no solve can find those forces.
+const kink_tolerance = 5e-7
+
 // A load is plainly carried if it does at most this much work along each of a shape's motions. One
 // that's only just over `carried_tolerance` has less than one chance in a million of that, and the
 // chance falls with the cube of what's left over.
@@ -229,9 +234,20 @@ fn Springs.most_yielding(self, loads: [Load]) -> Int? {
   proved require are_on_joints(loads, @joint_count())
   claim if result is some(joint) { 0 <= joint < @joint_count() }
 
-  forces = @uncarried(@relative_forces(loads))
-  if are_within(forces, carried_tolerance) { return none }
-  forces.find_max_by(force => force.length())
+  forces = @relative_forces(loads)
+  left_over = @uncarried(forces)
+  if are_within(left_over, carried_tolerance) { return none }
+  if are_within(left_over, kink_tolerance) and @carries_past_kinks(forces) { return none }
+  left_over.find_max_by(force => force.length())
+}
+
+// Says whether it's only a slight kink that keeps the struts from carrying the forces. The limit is
+// halved so that rounding can't pass a load that's really left over, and only just too large.
+fn Springs.carries_past_kinks(self, forces: [Vector]) -> Bool {
+  proved require forces.size == @joint_count()
+
+  are_within(@tether_forces(forces), kink_tolerance)
+    and are_within(@finer().uncarried(forces), carried_tolerance / 2.0)
 }
 
 // Returns each strut's tension under the net force on each joint. If the struts can't balance

@@ -215,3 +215,11 @@ test "a braced skeleton stays rigid, and keeps no faded strut or joint that coul
 
   expect model.spare_parts(lattice, skeleton.is_alive, faded) == []
 }
+
+test "a kinked run beside a cable doesn't stop it from pulling with 100 times its load" {
+  // Joint 3 is on a second run from joint 0 to joint 1, and is out of line by the kink.
+  kink = each(0.0, 1e-12, 1e-11, 1e-10, 3e-10, 1e-9, 3e-9, 1e-8, 1e-7)
+  joints = [(-2.0, 0.01), (0.0, 0.0), (2.0, 0.01), (-1.0, 0.005 + kink)]
+  cable = sketch(joints, [(0, 1), (1, 2), (0, 3), (3, 1)], [0, 2], [load(1, 0.0, -1.0)])
+  expect Skeleton(cable).is_alive == [true, true, true, true]
+}
