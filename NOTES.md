@@ -34,19 +34,19 @@ None.
 - A strut has also faded if it earns less than one unit, and its effort is below the average.
 - Faded struts are tried idlest first. Where only one of two mirror images can go, one does, so a symmetric lattice can grow a lopsided frame.
 - A faded strut is also kept if its force would take a long detour. A round's pruning may add no more work than twice what it removes, plus 0.01% of the frame's.
-- A faded strut is also kept if it braces a kink in a working run, down to about 1e-13 of the frame's largest force. So a frame with rounded joints has some members of one unit that the straight frame wouldn't.
+- The brace at a kink in a working run stays, though it has faded. So a frame with rounded joints has some members of one unit that the straight frame wouldn't.
 - A faded strut that was kept is tried again once its effort has halved.
 - A frame has settled after ten rounds that prune nothing and gain no more than 0.001% in stiffness. Stiffness can dip in a round, through pruning or rounding.
 - With several loads, stiffness is the sum of the squared forces on the joints over the sum of force times distance moved. What a support takes directly is left out.
 - A load counts as supported if at most 1e-10 of it is left over at any joint. For loads that only stand together, that's of the largest. Those under a millionth of it are also judged by themselves: struts have to take them to a support or to a larger load's joint, and wherever the slightest few stand alone, they go on doing so.
-- A run of struts that's bent by less than a few ten-millionths of their length counts as straight, so a load across it is refused as loose. A joint that moves less than about a millionth as far as the others may be left off the list of free ones.
+- A joint that moves less than about a millionth as far as the others may be left off the list of free ones.
 - The loads on a joint are added up as floats. So 0.1, 0.2 and -0.3 leave a tiny load, and a frame grows toward it if there's no other.
 - Loads so near zero that their tensions can't be written to a millionth, which starts at about 1e-318, are refused as beyond precision.
 - Struts that cross don't meet unless they share a joint. Repeated struts, repeated supports and unused joints are accepted.
 
 With bracing:
 - A braced frame has to be rigid, but needn't be stiff under a push that I didn't give.
-- A lattice that isn't rigid is refused, with the joints that have struts and move freely. The refusals for a flaw, looseness, no load and a small budget come first. A run that counts as straight isn't rigid without a brace.
+- A lattice that isn't rigid is refused, with the joints that have struts and move freely. The refusals for a flaw, looseness, no load and a small budget come first.
 - A member's least share is bracing × budget × its length ÷ the total length of the present members, rounded down. It's worked out in floats, to 14 digits, so a share that's that close to a whole number counts as whole. The members that earn more share the rest by effort times length.
 - Where the budget can't give every member both its least share and one unit, each gets one unit, and the least shares are scaled down to fit.
 - A braced frame is only pruned in a clear-out, which is every tenth round, so it has one before it settles. A member has then also faded if it doesn't earn its least share, and its effort is below the average.

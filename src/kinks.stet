@@ -16,33 +16,49 @@ pub fn overlooks_more(lattice: Lattice, before: [Member], after: [Member]) -> Bo
   proved require every member in before { member.is_of(lattice) }
   proved require every member in after { member.is_of(lattice) }
 
-  for set in 0..lattice.load_sets.size {
-    force = overlooked(lattice, after, set)
-    if force > negligible and force > negligible + overlooked(lattice, before, set) { return true }
+  forces = overlooked(lattice, after)
+  if forces.all(force => force <= negligible) { return false }
+  for set, earlier in overlooked(lattice, before) {
+    if forces[set] > earlier + negligible { return true }
   }
 
   false
 }
 
-// The most force that a set of loads leaves over at a kink, as a fraction of its largest tension.
-fn overlooked(lattice: Lattice, members: [Member], set: Int) -> F64 {
-  proved require lattice.has_its_joints(), 0 <= set < lattice.load_sets.size
-  proved require every member in members { member.is_of(lattice) }
+// The most force that each set of loads leaves over at a kink.
+fn overlooked(lattice: Lattice, members: [Member]) -> List<F64> {
+  proved require lattice.has_its_joints(), every member in members { member.is_of(lattice) }
+  claim result.size == lattice.load_sets.size
 
-  largest = members.map(member => member.tensions[set].abs()).max() else 0.0
-  if largest == 0.0 { return 0.0 }
-
-  freedoms = lattice.freedoms()
-  var left_over = lattice.net_forces(lattice.load_sets[set]).map(force => force / largest)
-  var is_alive = List.filled(lattice.struts.size, false)
-  for member in members {
-    pull = lattice.direction(member.strut) * (member.tensions[set] / largest)
-    left_over[member.from] += pull * freedoms[member.from]
-    left_over[member.to] -= pull * freedoms[member.to]
-    is_alive[member.strut] = true
-  }
+  directions = members.map(member => lattice.direction(member.strut))
+  sets = List.filled_by(lattice.load_sets.size, set => left_over(lattice, members, directions, set))
 
   // There's seldom enough left over to be worth a solve.
-  if left_over.all(force => force.length() <= negligible) { return 0.0 }
-  Shape(lattice, is_alive).force_on_kinks(left_over)
+  if sets.all(forces => forces.all(force => force.length() <= negligible)) {
+    return List.filled(sets.size, 0.0)
+  }
+
+  var is_alive = List.filled(lattice.struts.size, false)
+  for member in members { is_alive[member.strut] = true }
+  Shape(lattice, is_alive).forces_on_kinks(sets)
+}
+
+// The force that a set of loads leaves over at each joint, as a fraction of its largest tension.
+fn left_over(lattice: Lattice, members: [Member], directions: [Vector], set: Int) -> List<Vector> {
+  proved require lattice.has_its_joints(), every member in members { member.is_of(lattice) }
+  proved require directions.size == members.size, 0 <= set < lattice.load_sets.size
+  claim result.size == lattice.joints.size
+
+  largest = members.map(member => member.tensions[set].abs()).max() else 0.0
+  if largest == 0.0 { return List.filled(lattice.joints.size, Vector.zero()) }
+
+  freedoms = lattice.freedoms()
+  var forces = lattice.net_forces(lattice.load_sets[set]).map(force => force / largest)
+  for at, member in members {
+    pull = directions[at] * (member.tensions[set] / largest)
+    forces[member.from] += pull * freedoms[member.from]
+    forces[member.to] -= pull * freedoms[member.to]
+  }
+
+  forces
 }

@@ -435,13 +435,17 @@ pub fn Shape.largest_force(self, loads: [Load]) -> F64 {
   @springs.largest_force(loads)
 }
 
-// Returns the most of these forces that a joint leaves on its usual tether, but not on a fine one.
-// That's the part which only a very slight kink could carry.
-pub fn Shape.force_on_kinks(self, forces: [Vector]) -> F64 {
-  proved require forces.size == @joint_count()
+// For each set of forces, returns the most that a joint leaves on its usual tether, but not on a
+// fine one. That's the part which only a very slight kink could carry.
+pub fn Shape.forces_on_kinks(self, sets: [List<Vector>]) -> List<F64> {
+  proved require every forces in sets { forces.size == @joint_count() }
+  claim result.size == sets.size
 
-  (usual, fine) = (@springs.uncarried(forces), @springs.finer().uncarried(forces))
+  finer = @springs.finer()
+  sets.map(forces => {
+    (usual, fine) = (@springs.uncarried(forces), finer.uncarried(forces))
 
-  // The fine solve is only good to a few digits, so it's given a wide margin.
-  List.filled_by(usual.size, at => usual[at].length() - 2.0 * fine[at].length()).max() else 0.0
+    // The fine solve is only good to a few digits, so it's given a wide margin.
+    List.filled_by(usual.size, at => usual[at].length() - 2.0 * fine[at].length()).max() else 0.0
+  })
 }
