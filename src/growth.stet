@@ -251,8 +251,10 @@ fn Growth.faded_members(self) -> List<Member> {
   claim every member in result { member.is_of(@skeleton.lattice) }
 
   members = @frame.members
-  average_effort = math.sum_of(members, member => member.effort()) / F64(members.size)
-  work_per_unit = math.sum_of(members, work_of) / F64(@budget)
+  efforts = members.map(member => member.effort())
+  work = List.filled_by(members.size, at => efforts[at] * members[at].length)
+  average_effort = math.sum(efforts) / F64(members.size)
+  work_per_unit = math.sum(work) / F64(@budget)
 
   // A brace's least share keeps it working a little, so it may never fade in the usual way.
   to_earn = if @bracing is some(fraction) {
@@ -264,8 +266,8 @@ fn Growth.faded_members(self) -> List<Member> {
   var faded = List<Member>()
   for at, member in members {
     // A strut that doesn't earn its units has faded too, unless it's only short, and works hard.
-    limit = if work_of(member) < work_per_unit * F64(to_earn[at]) { 1.0 } else { @fade_below }
-    if member.effort() < limit * average_effort { faded.push(member) }
+    limit = if work[at] < work_per_unit * F64(to_earn[at]) { 1.0 } else { @fade_below }
+    if efforts[at] < limit * average_effort { faded.push(member) }
   }
 
   faded.sorted_by(member => if @bracing is none { member.effort() } else { -member.length })
