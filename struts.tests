@@ -1,14 +1,9 @@
 import random
+import ./src/helpers { check_by_textbook, last_stiffness, presence, settle, shares, units_of }
 import ./src/model { Balanceable }
 import ./src/samples {
   are_near, bracket, cantilever, load, random_gappy, random_rigid, see_saw, sketch,
 }
-
-fn shares(frame: Frame) -> List<(Int, Int)> {
-  frame.members.map(member => (member.strut, member.units))
-}
-
-fn last_stiffness(frame: Frame) -> F64 { frame.history[frame.history.size - 1].stiffness }
 
 test "material goes to each strut by its force times its length" {
   frame = grow(bracket(), 1000)
@@ -185,7 +180,7 @@ test "growth that's cut short says that it hasn't settled" {
 test "growing in one call is the same as stepping until the frame first settles" {
   (lattice, fade_below) = (cantilever(6, 3), each(0.0, 0.02, 0.5))
   var growth = Growth(lattice, 100_000, fade_below)
-  while not growth.frame.is_settled() { growth.step() }
+  settle(edit growth)
   expect grow(lattice, 100_000, fade_below) == growth.frame
 }
 
@@ -304,21 +299,16 @@ fn check_rounds(seed: u32) {
   for round in 0..=6 {
     earlier = growth.frame.history
     if round > 0 { growth.step() }
-    expect growth.frame.history[..earlier.size] == earlier
-    members = growth.frame.members
-    var units = lattice.struts.map(_ => 0)
-    for member in members { units[member.strut] = member.units }
-    expect units.sum() == budget and growth.frame.history.last()?.member_count == members.size
-    expect (last_stiffness(growth.frame) / model.stiffness(lattice, units)).is_near(1.0, 1e-6)
+    frame = growth.frame
+    expect frame.history[..earlier.size] == earlier
+    expect units_of(lattice, frame).sum() == budget
+    expect frame.history.last()?.member_count == frame.members.size
+    check_by_textbook(lattice, frame)
 
-    now = Balanceable(lattice, units.map(share => share > 0))
-    for set, loads in lattice.load_sets {
+    now = Balanceable(lattice, presence(lattice, frame))
+    for loads in lattice.load_sets {
       expect now.has(lattice, loads)
       expect loads.all(one => now.has(lattice, [one]) == at_first.has(lattice, [one]))
-      tensions = model.tensions(lattice, units, loads)
-      for member in members {
-        expect member.tensions[set].is_near(tensions[member.strut], 1e-6)
-      }
     }
   }
 }

@@ -40,13 +40,12 @@ test "only the joints beyond a long boom's unbraced bay are free" {
 test "refusals agree with textbook statics" (seed: u32) {
   var rng = random.new(seed)
   lattice = random_gappy(edit rng)
-  balanceable = Balanceable(lattice, lattice.struts.map(_ => true))
+  is_alive = lattice.struts.map(_ => true)
+  balanceable = Balanceable(lattice, is_alive)
   load_sets = List
     .filled_by(lattice.load_sets.size, set => set)
     .filter(set => not balanceable.has(lattice, lattice.load_sets[set]))
-  free_joints = List.filled_by(lattice.joints.size, joint => joint).filter(joint => {
-    [load(joint, 1.0, 0.0), load(joint, 0.0, 1.0)].any(push => not balanceable.has(lattice, [push]))
-  })
+  free_joints = model.free_joints(lattice, is_alive)
 
   _ = Skeleton(lattice) catch loose {
     expect loose == Loose { load_sets, free_joints }

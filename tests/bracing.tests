@@ -2,22 +2,9 @@
 import math
 import random
 import struts { Fraction, Frame, Growth, Lattice, Loose, Strut, Support, Vector, grow }
+import ../src/helpers { last_stiffness, presence, shares, struts_of, tensions }
 import ../src/model
 import ../src/samples { are_near, load, random_gappy, random_rigid, see_saw, sketch }
-
-fn shares(frame: Frame) -> List<(Int, Int)> {
-  frame.members.map(member => (member.strut, member.units))
-}
-
-fn tensions(frame: Frame) -> List<F64> { frame.members.map(member => member.tensions[0]) }
-
-fn last_stiffness(frame: Frame) -> F64 { frame.history[frame.history.size - 1].stiffness }
-
-fn presence(lattice: Lattice, frame: Frame) -> List<Bool> {
-  var is_alive = lattice.struts.map(_ => false)
-  for member in frame.members { is_alive[member.strut] = true }
-  is_alive
-}
 
 // A weight on an upright post, which is strut 0. Strut 1 slopes, and carries nothing.
 fn post() -> Lattice {
@@ -64,8 +51,6 @@ fn post_with_ledge() -> Lattice {
   lattice.struts += [Strut { from: 2, to: 3 }, Strut { from: 1, to: 3 }]
   lattice
 }
-
-fn struts_of(frame: Frame) -> List<Int> { frame.members.map(member => member.strut) }
 
 test "an idle joint goes with its struts" {
   expect shares(grow_checked(post_with_ledge(), 1000, 0.1)) == [(0, 945), (1, 55)]

@@ -2,25 +2,11 @@
 import math
 import random
 import struts { Fraction, Frame, Growth, Lattice, Loose, Refusal, Strut, Support, Vector }
+import ../src/helpers {
+  check_by_textbook, last_stiffness, presence, settle, shares, struts_of, tensions, units_of,
+}
 import ../src/model
 import ../src/samples { are_near, bracket, load, random_gappy, random_rigid, see_saw, sketch }
-
-fn shares(frame: Frame) -> List<(Int, Int)> {
-  frame.members.map(member => (member.strut, member.units))
-}
-
-fn struts_of(frame: Frame) -> List<Int> { frame.members.map(member => member.strut) }
-
-fn tensions(frame: Frame) -> List<F64> { frame.members.map(member => member.tensions[0]) }
-
-fn last_stiffness(frame: Frame) -> F64 { frame.history[frame.history.size - 1].stiffness }
-
-fn settle(edit growth: Growth) {
-  while not growth.frame.is_settled() {
-    expect growth.frame.history.size <= 2000
-    growth.step()
-  }
-}
 
 // A weight on three legs, of which strut 1 is upright.
 fn tripod() -> Lattice {
@@ -180,13 +166,6 @@ test "a cut that leaves too little stiffness for a float is refused, and changes
   expect shares(growth.frame) == [(0, 1000)]
 }
 
-// The units of each of the lattice's struts, which are 0 if it has gone.
-fn units_of(lattice: Lattice, frame: Frame) -> List<Int> {
-  var units = lattice.struts.map(_ => 0)
-  for member in frame.members { units[member.strut] = member.units }
-  units
-}
-
 // What the textbook says of a cut, given which struts are there before it.
 fn expected_refusal(lattice: Lattice, was_alive: [Bool], strut: Int, is_braced: Bool) -> Refusal? {
   if was_alive.get(strut) != true { return :not_a_member(strut) }
@@ -208,15 +187,7 @@ fn check_cut(lattice: Lattice, before: Frame, strut: Int, growth: Growth) {
   (frame, budget) = (growth.frame, growth.budget)
   expect struts_of(frame) == struts_of(before).filter(other => other != strut)
   expect frame.history[..frame.history.size - 1] == before.history and not frame.is_settled()
-
-  units = units_of(lattice, frame)
-  expect (last_stiffness(frame) / model.stiffness(lattice, units)).is_near(1.0, 1e-6)
-  for set, loads in lattice.load_sets {
-    expected = model.tensions(lattice, units, loads)
-    for member in frame.members {
-      expect member.tensions[set].is_near(expected[member.strut], 1e-6)
-    }
-  }
+  check_by_textbook(lattice, frame)
 
   // The shares go by the forces that the others would carry with the units that they had.
   var old_units = units_of(lattice, before)
@@ -257,7 +228,7 @@ test "random cuts and rounds agree with the textbook, and refused cuts leave no 
     before = growth.frame
     member = before.members[rng.below(before.members.size)]
     strut = if rng.chance(0.8) { member.strut } else { rng.between(-1, lattice.struts.size) }
-    was_alive = units_of(lattice, before).map(units => units > 0)
+    was_alive = presence(lattice, before)
     if expected_refusal(lattice, was_alive, strut, bracing is not none) is some(expected) {
       expect growth.cut(strut) fails refusal and refusal == expected
     } else {

@@ -1,7 +1,8 @@
 // Lattices whose joints were rounded, as a drawing or a game gives them. That puts slight kinks in
 // their slanted runs of struts.
 import random
-import struts { Fraction, Frame, Growth, Lattice }
+import struts { Fraction, Growth, Lattice }
+import ../src/helpers { last_stiffness, settle }
 import ../src/model
 import ../src/samples { span, tilted }
 
@@ -16,15 +17,6 @@ fn rounded(take lattice: Lattice, rounding: Rounding) -> Lattice {
   }
 
   lattice
-}
-
-fn last_stiffness(frame: Frame) -> F64 { frame.history[frame.history.size - 1].stiffness }
-
-fn settle(edit growth: Growth) {
-  while not growth.frame.is_settled() {
-    expect growth.frame.history.size <= 5000
-    growth.step()
-  }
 }
 
 // A span with a weight on each joint between its pins.
