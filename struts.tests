@@ -329,16 +329,3 @@ test "a settled frame's members are equally strained, over all its load sets" {
   strains = grow(lattice, 1_000_000).members.map(member => member.effort() / member.thickness())
   expect strains.all(strain => (strain / strains[0]).is_near(1.0, 0.02))
 }
-
-// These kinks are about as slight as the solver can tell from a straight line.
-test "a tilted grid grows, however many digits its joints were rounded to" {
-  var lattice = cantilever(5, 3)
-  (angle, places) = (F64(each(1..7)), each(7..14))
-  tilt = Vector { x: angle.cos(), y: angle.sin() }
-  for edit joint in lattice.joints {
-    joint = joint.rotate(tilt).map(part => part.round_to(places))
-  }
-
-  frame = grow(lattice, 100_000)
-  expect frame.history.all(stage => last_stiffness(frame) >= 0.99 * stage.stiffness)
-}

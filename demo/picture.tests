@@ -1,4 +1,4 @@
-import ../src/samples { bracket, load, sketch }
+import ../src/samples { bracket, post }
 
 test "a bracket is drawn with its tie in red and its prop in blue" {
   design = Design { name: "A & B", lattice: bracket(), frame: struts.grow(bracket(), 820) }
@@ -9,10 +9,13 @@ test "a bracket is drawn with its tie in red and its prop in blue" {
 }
 
 test "a braced frame is drawn beside its twin, with its idle brace in gray" {
-  post =
-    sketch([(0.0, 0.0), (3.0, 0.0), (0.0, 4.0)], [(0, 2), (1, 2)], [0, 1], [load(2, 0.0, -1.0)])
-  bare = Design { name: "Bare", lattice: post, frame: struts.grow(post, 1000) }
-  braced = Design { name: "Braced", lattice: post, frame: struts.grow(post, 1000, bracing: 0.1) }
+  bare = Design { name: "Bare", lattice: post(), frame: struts.grow(post(), 1000) }
+  braced = Design {
+    name: "Braced",
+    lattice: post(),
+    frame: struts.grow(post(), 1000, bracing: 0.1),
+  }
+
   svg = draw([[bare, braced]]).text()
   expect svg.contains("Bare: 1 of 2 struts") and svg.contains("Braced: 2 of 2 struts")
   expect svg.contains(`<line x1="60" y1="210" x2="60" y2="90"`)

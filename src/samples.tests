@@ -84,3 +84,8 @@ pub fn tilted(take lattice: Lattice, degrees: F64) -> Lattice {
   for edit joint in lattice.joints { joint = joint.rotate(turn) }
   lattice
 }
+
+// A weight on an upright post, which is strut 0. Strut 1 slopes, and carries nothing.
+pub fn post() -> Lattice {
+  sketch([(0.0, 0.0), (3.0, 0.0), (0.0, 4.0)], [(0, 2), (1, 2)], [0, 1], [load(2, 0.0, -1.0)])
+}

@@ -1,25 +1,11 @@
 // Grows braced frames of up to 600 joints, as a user would. Their joints are at whole numbers, so
 // rigidity can be checked exactly, with no floats.
 import random
-import struts { Frame, Growth, Lattice, Load, Member, Support, Vector }
+import struts { Frame, Growth, Lattice, Member, Support }
+import ../tests/designs { bridge, tower, weight }
 
 const budget = 1_000_000
 const prime = 1_000_000_007
-
-fn weight(joint: Int) -> Load { Load { joint, force: Vector { x: 0.0, y: -1.0 } } }
-
-fn tower(columns: Size, rows: Size) -> Lattice {
-  supports = List.filled_by(columns, joint => Support { joint })
-  top = (rows - 1) * columns + columns / 2
-  Lattice { ..Lattice.grid(columns, rows), supports, load_sets: [[weight(top)]] }
-}
-
-fn bridge(columns: Size, rows: Size) -> Lattice {
-  var lattice = Lattice.grid(columns, rows)
-  lattice.supports = [Support { joint: 0 }, Support { joint: columns - 1, hold: :rolls_along_x }]
-  lattice.load_sets = [List.filled_by(columns - 2, at => weight(at + 1))]
-  lattice
-}
 
 // A weight straight above the roller. It only needs a column, which is braced and tied to the pin.
 fn column(columns: Size, rows: Size, reach: Size) -> Lattice {

@@ -1,8 +1,7 @@
 // Checks that more loads don't make growth much slower. Times are compared with each other, so the
 // machine's speed doesn't matter.
-import struts { Lattice, Load, Support, Vector }
-
-fn weight(joint: Int, size: F64) -> Load { Load { joint, force: Vector { x: 0.0, y: -size } } }
+import struts { Lattice, Load, Support }
+import ../tests/designs { weight }
 
 fn bridge(take loads: List<Load>) -> Lattice {
   supports: List<Support> = [Support { joint: 0 }, Support { joint: 29 }]
@@ -28,8 +27,8 @@ fn check(name: Str, lattice: Lattice, limit: F64) {
 }
 
 fn main() {
-  one_load = seconds_to_grow(bridge([weight(15, 1.0)]))
-  own_weight = List.filled_by(450, joint => weight(joint, 1.0))
+  one_load = seconds_to_grow(bridge([weight(15)]))
+  own_weight = List.filled_by(450, joint => weight(joint))
   check("a load on every joint", bridge(own_weight), 6.0 * one_load)
 
   // This is the very same problem, so any extra time is spent on the mere number of loads.

@@ -4,12 +4,8 @@ import random
 import struts { Fraction, Frame, Growth, Lattice, Loose, Strut, Support, Vector, grow }
 import ../src/helpers { last_stiffness, presence, shares, struts_of, tensions }
 import ../src/model
-import ../src/samples { are_near, load, random_gappy, random_rigid, see_saw, sketch }
-
-// A weight on an upright post, which is strut 0. Strut 1 slopes, and carries nothing.
-fn post() -> Lattice {
-  sketch([(0.0, 0.0), (3.0, 0.0), (0.0, 4.0)], [(0, 2), (1, 2)], [0, 1], [load(2, 0.0, -1.0)])
-}
+import ../src/samples { are_near, load, post, random_gappy, random_rigid, see_saw, sketch }
+import ./designs
 
 test "a post only keeps its brace if it's asked to" {
   expect shares(grow(post(), 1000)) == [(0, 1000)]
@@ -91,9 +87,7 @@ test "a brace goes once the joint that it was kept for has gone" {
 
 // These two are too large for the textbook, so test/braced.stet checks their rounds.
 test "a tower needs a few braces, and keeps most of its stiffness" {
-  var tower = Lattice.grid(9, 15)
-  tower.supports = List.filled_by(9, joint => Support { joint })
-  tower.load_sets = [[load(130, 0.0, -1.0)]]
+  tower = designs.tower(9, 15)
   unbraced = grow(tower, 1_000_000)
   expect unbraced.members.size == 14 and last_stiffness(unbraced).is_near(5102.0, 0.5)
   braced = grow(tower, 1_000_000, bracing: 0.1)
@@ -102,9 +96,7 @@ test "a tower needs a few braces, and keeps most of its stiffness" {
 }
 
 test "a bridge needs a few braces, and keeps most of its stiffness" {
-  var bridge = Lattice.grid(21, 8)
-  bridge.supports = [Support { joint: 0 }, Support { joint: 20, hold: :rolls_along_x }]
-  bridge.load_sets = [List.filled_by(19, at => load(at + 1, 0.0, -1.0))]
+  bridge = designs.bridge(21, 8)
   unbraced = grow(bridge, 1_000_000)
   expect unbraced.members.size == 196 and last_stiffness(unbraced).is_near(110.9, 0.05)
   braced = grow(bridge, 1_000_000, bracing: 0.1)

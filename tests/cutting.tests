@@ -1,12 +1,13 @@
 // Cutting a member, as a user sees it.
 import math
 import random
-import struts { Fraction, Frame, Growth, Lattice, Loose, Refusal, Strut, Support, Vector }
+import struts { Fraction, Frame, Growth, Lattice, Loose, Refusal, Strut, Vector }
 import ../src/helpers {
   check_by_textbook, last_stiffness, presence, settle, shares, struts_of, tensions, units_of,
 }
 import ../src/model
 import ../src/samples { are_near, bracket, load, random_gappy, random_rigid, see_saw, sketch }
+import ./designs
 
 // A weight on three legs, of which strut 1 is upright.
 fn tripod() -> Lattice {
@@ -79,9 +80,7 @@ test "a strut that's been pruned can't be cut, and the frame stays settled" {
 
 test "a bridge heals after a cut at its crown" {
   (is_braced, member_count, least_stiffness) = each((false, 766, 95.0), (true, 1093, 90.0))
-  var bridge = Lattice.grid(21, 8)
-  bridge.supports = [Support { joint: 0 }, Support { joint: 20, hold: :rolls_along_x }]
-  bridge.load_sets = [List.filled_by(19, at => load(at + 1, 0.0, -1.0))]
+  bridge = designs.bridge(21, 8)
   expect bridge.struts[1083] == Strut { from: 157, to: 158 }
 
   bracing: Fraction? = if is_braced { 0.1 } else { none }

@@ -4,7 +4,7 @@ import random
 import struts { Fraction, Growth, Lattice }
 import ../src/helpers { last_stiffness, settle }
 import ../src/model
-import ../src/samples { span, tilted }
+import ../src/samples { cantilever, span, tilted }
 
 type Rounding = decimals(Int) | to_f32
 
@@ -17,6 +17,14 @@ fn rounded(take lattice: Lattice, rounding: Rounding) -> Lattice {
   }
 
   lattice
+}
+
+// These kinks are about as slight as the solver can tell from a straight line.
+test "a tilted grid grows, however many digits its joints were rounded to" {
+  (radians, places) = (F64(each(1..7)), each(7..14))
+  lattice = rounded(tilted(cantilever(5, 3), radians.to_degrees()), :decimals(places))
+  frame = struts.grow(lattice, 100_000)
+  expect frame.history.all(stage => last_stiffness(frame) >= 0.99 * stage.stiffness)
 }
 
 // A span with a weight on each joint between its pins.
