@@ -2,7 +2,8 @@ import random
 import ./src/helpers { check_by_textbook, last_stiffness, presence, settle, shares, units_of }
 import ./src/model { Balanceable }
 import ./src/samples {
-  are_near, bracket, cantilever, load, random_gappy, random_rigid, see_saw, sketch,
+  are_near, bracket, cantilever, load, pulled_cantilever, random_gappy, random_rigid, see_saw,
+  sketch,
 }
 
 test "material goes to each strut by its force times its length" {
@@ -198,11 +199,8 @@ test "a strut fades below 2% of the average effort, unless it's told otherwise" 
   expect growth.frame.members.size == by_default
 }
 
-// These units were recorded before there was any bracing.
-test "an unbraced frame is as it always was, unit for unit" {
-  var lattice = cantilever(6, 3)
-  lattice.load_sets.push([load(3, 1.0, 0.5)])
-  (tight, ample) = (grow(lattice, 100), grow(lattice, 100_000))
+test "an unbraced cantilever with two load sets grows these very units" {
+  (tight, ample) = (grow(pulled_cantilever(), 100), grow(pulled_cantilever(), 100_000))
   expect (tight.history.size, ample.history.size) == (14, 83)
   expect tight.members.map(member => member.units) == [10, 3, 10, 10, 14, 9, 6, 9, 8, 7, 7, 7]
   expect ample.members.map(member => member.units)

@@ -89,3 +89,18 @@ pub fn tilted(take lattice: Lattice, degrees: F64) -> Lattice {
 pub fn post() -> Lattice {
   sketch([(0.0, 0.0), (3.0, 0.0), (0.0, 4.0)], [(0, 2), (1, 2)], [0, 1], [load(2, 0.0, -1.0)])
 }
+
+// A cantilever of 6 by 3, with a second set that pulls on its bottom edge.
+pub fn pulled_cantilever() -> Lattice {
+  var lattice = cantilever(6, 3)
+  lattice.load_sets.push([load(3, 1.0, 0.5)])
+  lattice
+}
+
+// The post, with a joint beside its top that's held by struts 2 and 3.
+pub fn post_with_ledge() -> Lattice {
+  var lattice = post()
+  lattice.joints.push(Vector { x: 3.0, y: 4.0 })
+  lattice.struts += [Strut { from: 2, to: 3 }, Strut { from: 1, to: 3 }]
+  lattice
+}

@@ -4,7 +4,10 @@ import random
 import struts { Fraction, Frame, Growth, Lattice, Loose, Strut, Support, Vector, grow }
 import ../src/helpers { last_stiffness, presence, shares, struts_of, tensions }
 import ../src/model
-import ../src/samples { are_near, load, post, random_gappy, random_rigid, see_saw, sketch }
+import ../src/samples {
+  are_near, load, post, post_with_ledge, pulled_cantilever, random_gappy, random_rigid, see_saw,
+  sketch,
+}
 import ./designs
 
 test "a post only keeps its brace if it's asked to" {
@@ -38,14 +41,6 @@ test "a brace that isn't needed goes" {
   var lattice = post()
   lattice.struts += [Strut { from: 1, to: 2 }, Strut { from: 0, to: 1 }]
   expect grow(lattice, 1000, max_rounds: 10, bracing: 0.1).members.size == 2
-}
-
-// The post, with a joint beside its top that's held by struts 2 and 3.
-fn post_with_ledge() -> Lattice {
-  var lattice = post()
-  lattice.joints.push(Vector { x: 3.0, y: 4.0 })
-  lattice.struts += [Strut { from: 2, to: 3 }, Strut { from: 1, to: 3 }]
-  lattice
 }
 
 test "an idle joint goes with its struts" {
@@ -83,6 +78,34 @@ test "a brace goes once the joint that it was kept for has gone" {
   bracing = each(0.0, 0.1)
   expect grow(lattice, 100_000, max_rounds: 2, bracing: bracing).members.size == 8
   expect struts_of(grow_checked(lattice, 100_000, bracing)) == [0, 1, 7]
+}
+
+test "the longest spare brace goes" {
+  joints = [(0.0, 0.0), (3.0, 0.0), (0.0, 4.0), (3.0, 4.0)]
+  loads = [load(2, 0.0, -1.0), load(3, 0.0, -1.0)]
+  portal = sketch(joints, [(0, 2), (1, 3), (2, 3), (0, 3), (1, 2)], [0, 1], loads)
+  frame = grow_checked(portal, 1600, 0.1)
+  expect shares(frame) == [(0, 760), (1, 760), (2, 30), (4, 50)]
+  expect frame.history.size == 21 and last_stiffness(frame).is_near(47.5, 1e-9)
+}
+
+test "a brace stays near a load, however slight" {
+  // Either joint 4 or joint 5 can brace the rest. Joint 5 is next to the slight load.
+  joints = [(0.0, 0.0), (0.0, 4.0), (5.0, 0.0), (5.0, 8.0), (2.0, 2.0), (4.0, 6.0)]
+  struts = [(0, 1), (2, 1), (2, 3), (4, 3), (4, 2), (4, 1), (5, 3), (5, 2), (5, 1)]
+  var lattice = sketch(joints, struts, [0, 2], [load(1, 0.0, -1.0)])
+  lattice.load_sets.push([load(3, 0.0, -1e-6)])
+  expect shares(grow_checked(lattice, 1000, 0.1))
+    == [(0, 915), (1, 20), (2, 25), (6, 7), (7, 19), (8, 14)]
+}
+
+test "a braced cantilever with two load sets grows these very units" {
+  frame = grow(pulled_cantilever(), 100_000, bracing: 0.1)
+  expect frame.is_settled() and frame.history.size == 65
+  expect frame.members.map(member => member.units) == [
+    8296, 391, 10229, 8296, 276, 618, 8296, 618, 5339, 795, 391, 10074, 276, 391, 12305, 3681, 618,
+    795, 276, 10074, 391, 5766, 5766, 5766, 276,
+  ]
 }
 
 // These two are too large for the textbook, so test/braced.stet checks their rounds.

@@ -6,7 +6,9 @@ import ../src/helpers {
   check_by_textbook, last_stiffness, presence, settle, shares, struts_of, tensions, units_of,
 }
 import ../src/model
-import ../src/samples { are_near, bracket, load, random_gappy, random_rigid, see_saw, sketch }
+import ../src/samples {
+  are_near, bracket, load, post_with_ledge, random_gappy, random_rigid, see_saw, sketch,
+}
 import ./designs
 
 // A weight on three legs, of which strut 1 is upright.
@@ -91,6 +93,62 @@ test "a bridge heals after a cut at its crown" {
   expect growth.frame.members.size == member_count - 1
   settle(edit growth)
   expect last_stiffness(growth.frame) >= least_stiffness and not struts_of(growth.frame).has(1083)
+}
+
+test "a bridge that has settled may never heal" {
+  bridge = designs.bridge(21, 8)
+  expect bridge.struts[36] == Strut { from: 5, to: 6 }
+  var growth = Growth(bridge, 1_000_000)
+  settle(edit growth)
+  expect growth.frame.members.size == 196 and last_stiffness(growth.frame).is_near(110.86, 0.005)
+  growth.cut(36)
+  expect last_stiffness(growth.frame).is_near(0.0451, 0.000_05)
+  settle(edit growth)
+  expect growth.frame.members.size == 185 and last_stiffness(growth.frame).is_near(0.0452, 0.000_05)
+}
+
+// The post has a twin, which is strut 4, and the ledge is idle.
+fn braced_posts_after_nine_rounds() -> Growth {
+  var lattice = post_with_ledge()
+  lattice.struts.push(lattice.struts[0])
+  var growth = Growth(lattice, 1000, bracing: 0.1)
+  for _ in 0..9 { growth.step() }
+  growth
+}
+
+test "a cut in the tenth round skips that clear-out" {
+  var growth = braced_posts_after_nine_rounds()
+  growth.cut(4)
+  after_cut = shares(growth.frame)
+  expect after_cut == [(0, 926), (1, 31), (2, 18), (3, 25)]
+  for _ in 0..9 { growth.step() }
+  expect shares(growth.frame) == after_cut
+  growth.step()
+  expect shares(growth.frame) == [(0, 945), (1, 55)]
+  settle(edit growth)
+  expect growth.frame.history.size == 31
+}
+
+test "a refused cut isn't a round, so it doesn't put off a clear-out" {
+  var growth = braced_posts_after_nine_rounds()
+  expect growth.cut(1) fails :needed_as_brace(1, [2, 3])
+  growth.step()
+  expect shares(growth.frame) == [(0, 481), (1, 38), (4, 481)]
+  settle(edit growth)
+  expect growth.frame.history.size == 21
+}
+
+test "after a cut, a strut that was kept still waits for its effort to halve" {
+  joints = [(3.0, 4.0), (2.0, 2.0), (1.0, 1.0), (4.0, 1.0), (2.0, 5.0)]
+  struts = [(0, 2), (1, 2), (0, 3), (1, 3), (2, 3), (0, 4), (1, 4), (2, 4), (3, 4)]
+  var growth = Growth(sketch(joints, struts, [0, 1], [load(4, 0.0, -1.0)]), 10_000)
+  for _ in 0..3 { growth.step() }
+  growth.cut(8)
+  expect struts_of(growth.frame) == [0, 1, 2, 3, 4, 5, 6, 7]
+  growth.step()
+  expect shares(growth.frame) == [(5, 1), (6, 9999)]
+  settle(edit growth)
+  expect struts_of(growth.frame) == [6]
 }
 
 test "the last member can't be cut, and joints that went earlier aren't blamed" {
