@@ -9,6 +9,7 @@ must terminate
 import ./src/frame as frames
 import ./src/growth as growing
 import ./src/lattice as lattices
+import ./src/solving
 import ./src/support
 
 pub type Vector = lattices.Vector
@@ -51,7 +52,7 @@ pub fn grow(
   }
 
   claim if succeeds {
-    frames.are_solved(lattice, result.members) and result.is_measured(lattice)
+    solving.are_solved(lattice, result.members) and result.is_measured(lattice)
   }
 
   claim if succeeds { growing.are_enough(lattice, result.members) }

@@ -1,6 +1,5 @@
 // What the user gets back: the surviving members, their forces and the history of the stiffness.
-import ./lattice { Lattice, Vector }
-import ./springs { Springs }
+import ./lattice { Lattice }
 
 // A strut that has survived. `strut` is its position in the lattice's list, and `units` is its
 // volume. It has a tension for each load set, which is negative for compression.
@@ -41,8 +40,7 @@ pub spec fn has_strut(members: [Member], strut: Int) -> Bool {
   any member in members { member.strut == strut }
 }
 
-// Says whether a member ends at the joint.
-internal fn Frame.has_joint(self, joint: Int) -> Bool {
+internal fn Frame.has_member_at(self, joint: Int) -> Bool {
   @members.any(member => member.from == joint or member.to == joint)
 }
 
@@ -61,102 +59,11 @@ pub fn Frame.is_settled(self) -> Bool {
 // going through such a round.
 internal fn Frame.is_before_tenth_round(self) -> Bool { @history.size % settling_rounds == 0 }
 
-// Makes a member of each strut with its units, and solves them under every load set. Returns none
-// if floats aren't enough to balance the loads.
-pub fn solve_members(lattice: Lattice, struts: [Int], units: [Int]) -> List<Member>? {
-  require struts.size == units.size
-  proved require lattice.has_its_joints(),
-    every strut in struts { 0 <= strut < lattice.struts.size }
-
-  claim if result is some(members) {
-    members.map(member => member.strut) == struts and members.map(member => member.units) == units
-  }
-
-  claim if result is some(members) {
-    every member in members { member.is_of(lattice) }
-  }
-
-  claim if result is some(members) { are_balanced(lattice, members) }
-
-  var all_units = List.filled(lattice.struts.size, 0)
-  for at, strut in struts { all_units[strut] = units[at] }
-  springs = Springs.of_material(lattice, all_units)
-  solutions = lattice.load_sets.map(loads => springs.tensions(lattice.net_forces(loads)))
-
-  // `stet prove` finds this by itself, but the quicker check in `stet add` doesn't.
-  prove every tensions in solutions { tensions.size == lattice.struts.size }
-
-  members = List.filled_by(struts.size, at => {
-    strut = struts[at]
-    Member {
-      strut,
-      from: lattice.struts[strut].from,
-      to: lattice.struts[strut].to,
-      length: lattice.length(strut),
-      units: units[at],
-      tensions: solutions.map(tensions => tensions[strut]),
-    }
-  })
-
-  if not are_balanced(lattice, members) { return none }
-  members
-}
-
-// The tensions are the solver's answer for these very struts and units, and they balance the loads.
-pub spec fn are_solved(lattice: Lattice, members: [Member]) -> Bool {
-  lattice.has_its_joints()
-    and members.size <= 1 << 48
-    and (every member in members { member.is_of(lattice) })
-    and are_balanced(lattice, members)
-    and solve_members(
-      lattice,
-      members.map(member => member.strut),
-      members.map(member => member.units),
-    ) is some(solved)
-    and identical(solved, members)
-}
-
 // The history ends with the stage of the frame as it is now.
 pub spec fn Frame.is_measured(self, lattice: Lattice) -> Bool {
   lattice.has_its_joints()
     and not @history.is_empty()
     and identical(@history.last(), measure(lattice, @members))
-}
-
-// The force that may be left over at a joint, as a fraction of its set's largest load.
-const allowed_imbalance = 1e-6
-
-// Adds up the forces on each joint afresh, from the very numbers that the user will get. It's false
-// if any of them is a NaN.
-pub fn are_balanced(lattice: Lattice, members: [Member]) -> Bool {
-  proved require lattice.has_its_joints(), every member in members { member.is_of(lattice) }
-
-  freedoms = lattice.freedoms()
-  directions = members.map(member => lattice.direction(member.strut))
-  for set, loads in lattice.load_sets {
-    sizes = loads.map(load => (load.force * freedoms[load.joint]).max_abs_component())
-    largest = sizes.max() else 0.0
-    if largest == 0.0 {
-      if members.any(member => member.tensions[set] != 0.0) { return false }
-      continue
-    }
-
-    // Each force is divided first, since very large or small ones wouldn't add up accurately.
-    var forces = List.filled(lattice.joints.size, Vector.zero())
-    for load in loads {
-      forces[load.joint] += load.force * freedoms[load.joint] / largest
-    }
-
-    for at, member in members {
-      pull = directions[at] * (member.tensions[set] / largest)
-      forces[member.from] += pull * freedoms[member.from]
-      forces[member.to] -= pull * freedoms[member.to]
-    }
-
-    if not forces.all(force => force.length() <= allowed_imbalance) { return false }
-  }
-
-  true
 }
 
 // Returns none if the stiffness doesn't fit in a float.

@@ -1,11 +1,12 @@
 // Grows a frame a round at a time. Each round prunes the struts that have faded, shares the budget
 // among the rest by how hard they worked, and solves the new frame.
 import math
-import ./frame { Frame, Member, are_in_order, are_solved, has_strut, measure, solve_members }
+import ./frame { Frame, Member, are_in_order, has_strut, measure }
 import ./kinks
 import ./lattice { Flaw, Lattice }
 import ./material
 import ./rigidity { is_rigid }
+import ./solving { are_solved, solve_members }
 import ./support { Loose, NotRigid, Skeleton, supports_every_load }
 
 pub type Refusal =
@@ -203,7 +204,7 @@ pub fn Growth.cut(edit self, strut: Int) fails Refusal {
     match refused {
       Loose(loose) => {
         // A joint that has lost all its struts is free too, but that's no reason for the refusal.
-        free_joints = loose.free_joints.filter(joint => @frame.has_joint(joint))
+        free_joints = loose.free_joints.filter(joint => @frame.has_member_at(joint))
         fail :needed_by_loads(strut, Loose { ..loose, free_joints })
       }
       NotRigid(floppy) => fail :needed_as_brace(strut, floppy.free_joints)

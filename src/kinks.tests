@@ -1,5 +1,5 @@
-import ./frame { solve_members }
 import ./samples { load, sketch }
+import ./solving { solve_members }
 
 // A weight hangs from joint 0 by struts 0 and 1, which meet at a kink, and by strut 3. Strut 2
 // braces the kink.

@@ -1,0 +1,60 @@
+// Works out the forces in a frame's members.
+import ./balance { are_balanced }
+import ./frame { Member }
+import ./lattice { Lattice }
+import ./springs { Springs }
+
+// Makes a member of each strut with its units, and solves them under every load set. Returns none
+// if floats aren't enough to balance the loads.
+pub fn solve_members(lattice: Lattice, struts: [Int], units: [Int]) -> List<Member>? {
+  require struts.size == units.size
+  proved require lattice.has_its_joints(),
+    every strut in struts { 0 <= strut < lattice.struts.size }
+
+  claim if result is some(members) {
+    members.map(member => member.strut) == struts and members.map(member => member.units) == units
+  }
+
+  claim if result is some(members) {
+    every member in members { member.is_of(lattice) }
+  }
+
+  claim if result is some(members) { are_balanced(lattice, members) }
+
+  var all_units = List.filled(lattice.struts.size, 0)
+  for at, strut in struts { all_units[strut] = units[at] }
+  springs = Springs.of_material(lattice, all_units)
+  solutions = lattice.load_sets.map(loads => springs.tensions(lattice.net_forces(loads)))
+
+  // `stet prove` finds this by itself, but the quicker check in `stet add` doesn't.
+  prove every tensions in solutions { tensions.size == lattice.struts.size }
+
+  members = List.filled_by(struts.size, at => {
+    strut = struts[at]
+    Member {
+      strut,
+      from: lattice.struts[strut].from,
+      to: lattice.struts[strut].to,
+      length: lattice.length(strut),
+      units: units[at],
+      tensions: solutions.map(tensions => tensions[strut]),
+    }
+  })
+
+  if not are_balanced(lattice, members) { return none }
+  members
+}
+
+// The tensions are the solver's answer for these very struts and units, and they balance the loads.
+pub spec fn are_solved(lattice: Lattice, members: [Member]) -> Bool {
+  lattice.has_its_joints()
+    and members.size <= 1 << 48
+    and (every member in members { member.is_of(lattice) })
+    and are_balanced(lattice, members)
+    and solve_members(
+      lattice,
+      members.map(member => member.strut),
+      members.map(member => member.units),
+    ) is some(solved)
+    and identical(solved, members)
+}
