@@ -1,4 +1,5 @@
 // Decides whether a set of struts is rigid. Like support, that depends only on the frame's shape.
+import ./flags { are_marked, mark, marked, only_lose }
 import ./lattice { Lattice, Load, Vector }
 import ./springs { Shape }
 
@@ -15,7 +16,7 @@ pub fn unbraced_joints(lattice: Lattice, is_alive: [Bool]) -> List<Int> {
     (is_used[strut.from], is_used[strut.to]) = (true, true)
   }
 
-  used = List.filled_by(is_used.size, joint => joint).filter(joint => is_used[joint])
+  used = marked(is_used)
   shape = Shape(lattice, is_alive)
   is_free = shape.free_joints()
   free = used.filter(joint => is_free[joint])
@@ -63,10 +64,7 @@ fn held_places(lattice: Lattice, is_working: [Bool]) -> List<Vector> {
     for load in loads { is_held[load.joint] = true }
   }
 
-  List
-    .filled_by(is_held.size, joint => joint)
-    .filter(joint => is_held[joint])
-    .map(joint => lattice.joints[joint])
+  marked(is_held).map(joint => lattice.joints[joint])
 }
 
 fn distance_to_nearest(place: Vector, others: [Vector]) -> F64 {
@@ -98,23 +96,6 @@ pub fn rigid_part(lattice: Lattice, is_alive: [Bool], is_faded: [Bool]) -> List<
   }
 
   none
-}
-
-pub fn mark(edit is_marked: [Bool], positions: [Int]) {
-  proved require every at in positions { 0 <= at < is_marked.size }
-  claim every at, marked in is_marked { marked == ((old is_marked)[at] or positions.has(at)) }
-
-  for at in positions { is_marked[at] = true }
-}
-
-pub spec fn are_marked(positions: [Int], is_marked: [Bool]) -> Bool {
-  every at in positions { 0 <= at < is_marked.size and is_marked[at] }
-}
-
-// The struts that are left are those that were alive, less some that have faded.
-pub spec fn only_lose(left: [Bool], was_alive: [Bool], is_faded: [Bool]) -> Bool {
-  left.size == was_alive.size == is_faded.size
-    and every strut, alive in left { alive == was_alive[strut] or (not alive and is_faded[strut]) }
 }
 
 // The living struts pass the test of rigidity.

@@ -1,9 +1,8 @@
 // Decides whether a set of struts supports the loads, and prunes those that aren't needed. That
 // depends only on the frame's shape, and never on how thick its struts are.
+import ./flags { are_marked, mark, marked, only_lose }
 import ./lattice { Lattice, Load, are_on_joints }
-import ./rigidity {
-  are_marked, faded_joints, is_rigid, mark, only_lose, rigid_part, unbraced_joints,
-}
+import ./rigidity { faded_joints, is_rigid, rigid_part, unbraced_joints }
 import ./springs { Shape, slight }
 
 // Loads that the frame has to be able to carry with no others on it.
@@ -295,8 +294,7 @@ fn find_looseness(shape: Shape, demands: [Demand]) -> Loose {
     is_free[joint] = true  // A joint that's only just loose may not have counted as free.
   }
 
-  free_joints = List.filled_by(is_free.size, joint => joint).filter(joint => is_free[joint])
-  Loose { load_sets, free_joints }
+  Loose { load_sets, free_joints: marked(is_free) }
 }
 
 // The rule about support, in terms of the user's own loads. Each load that the whole lattice

@@ -1,0 +1,1 @@
+expect marked([]) == [] and marked([false, true, true, false, true]) == [1, 2, 4]
