@@ -15,12 +15,17 @@ pub fn mark(edit is_marked: [Bool], positions: [Int]) {
   for at in positions { is_marked[at] = true }
 }
 
-pub spec fn are_marked(positions: [Int], is_marked: [Bool]) -> Bool {
-  every at in positions { 0 <= at < is_marked.size and is_marked[at] }
+// Returns the flags, with those at the positions cleared.
+pub fn without(is_marked: [Bool], positions: [Int]) -> List<Bool> {
+  proved require every at in positions { 0 <= at < is_marked.size }
+  claim result.size == is_marked.size
+  claim every at, flag in result { flag == (is_marked[at] and not positions.has(at)) }
+
+  var left = copy is_marked
+  for at in positions { left[at] = false }
+  left
 }
 
-// The struts that are left are those that were alive, less some that have faded.
-pub spec fn only_lose(left: [Bool], was_alive: [Bool], is_faded: [Bool]) -> Bool {
-  left.size == was_alive.size == is_faded.size
-    and every strut, alive in left { alive == was_alive[strut] or (not alive and is_faded[strut]) }
+pub spec fn are_marked(positions: [Int], is_marked: [Bool]) -> Bool {
+  every at in positions { 0 <= at < is_marked.size and is_marked[at] }
 }

@@ -21,6 +21,10 @@ pub fn Member.thickness(self) -> F64 { F64(@units) / @length }
 // How hard the member works over all the load sets: the root of the sum of its squared tensions.
 pub fn Member.effort(self) -> F64 { norm(@tensions) }
 
+// Volumes in proportion to this strain every member equally, which is the stiffest way to carry the
+// present forces.
+internal fn Member.work(self) -> F64 { @effort() * @length }
+
 // With one load, stiffness is its force over the distance that its joint gives way in its
 // direction. In general, it's the sum of the squared forces over the sum of force times distance.
 pub data Stage { stiffness: F64, member_count: Int }
@@ -45,7 +49,7 @@ internal fn Frame.has_member_at(self, joint: Int) -> Bool {
 }
 
 // A frame has settled once this many rounds have pruned nothing and gained less than this fraction.
-const settling_rounds = 10
+pub const settling_rounds = 10
 const settling_gain = 1e-5
 
 pub fn Frame.is_settled(self) -> Bool {
@@ -54,10 +58,6 @@ pub fn Frame.is_settled(self) -> Bool {
   latest.member_count == earlier.member_count
     and latest.stiffness <= earlier.stiffness * (1.0 + settling_gain)
 }
-
-// Says whether the next round is the tenth, the twentieth or the like. A frame can't settle without
-// going through such a round.
-internal fn Frame.is_before_tenth_round(self) -> Bool { @history.size % settling_rounds == 0 }
 
 // The history ends with the stage of the frame as it is now.
 pub spec fn Frame.is_measured(self, lattice: Lattice) -> Bool {

@@ -1,13 +1,14 @@
 // Grows a frame a round at a time. Each round prunes the struts that have faded, shares the budget
 // among the rest by how hard they worked, and solves the new frame.
 import math
+import ./clear_out
 import ./frame { Frame, Member, are_in_order, has_strut, measure }
-import ./kinks
 import ./lattice { Flaw, Lattice }
 import ./material
 import ./rigidity { is_rigid }
-import ./solving { are_solved, solve_members }
+import ./solving { are_solved, solve_living, solve_members }
 import ./support { Loose, NotRigid, Skeleton, supports_every_load }
+import ./thinning { Tries }
 
 pub type Refusal =
   | flawed(Flaw)
@@ -41,23 +42,13 @@ pub type Fraction = F64 where 0.0 <= it <= 1.0
 
 pub const default_fade_below = 0.02
 
-// Without some struts, their forces take a detour. It may add this multiple of their own work, and
-// this fraction of the whole frame's.
-const detour_ratio = 2.0
-const detour_slack = 1e-4
-
-// A clear-out takes many lightly loaded members at once, so their detours have to be shorter.
-const clear_out_detour_ratio = 0.5
-
 pub type Growth {
   pub readonly budget: Int,
   pub readonly bracing: Fraction?,
   pub readonly frame: Frame,
   skeleton: Skeleton,
   fade_below: Fraction,
-  // The effort of each strut when it last faded. One that was kept isn't tried again until that has
-  // halved, since each try solves the frame.
-  faded_at: Map<Int, F64> = Map(),
+  tries: Tries = Tries(),  // Only an unbraced growth records any.
 }
   claim spends_exactly(@frame.members, @budget)
   claim every member in @frame.members { member.is_of(@skeleton.lattice) }
@@ -167,11 +158,13 @@ pub fn Growth.step(edit self) fails Refusal {
   // A strut that has been pruned never comes back.
   claim every member in @frame.members { has_strut(old @frame.members, member.strut) }
 
-  due = @faded_members().filter(member => @is_due(member))
-  var skeleton = @skeleton
-  skeleton.prune(due.map(member => member.strut), is_alive => @has_short_detours(is_alive))
-  @regrow(skeleton)
-  for member in due { @faded_at[member.strut] = member.effort() }
+  if @bracing is some(fraction) {
+    @regrow(clear_out.pruned(@skeleton, @frame, @budget, @fade_below, fraction))
+  } else {
+    due = thinning.due_members(@frame.members, @budget, @fade_below, @tries)
+    @regrow(thinning.pruned(@skeleton, @frame.members, due))
+    @tries.record(due)
+  }
 }
 
 // Takes out the member with this strut number for good, and shares out the budget among the others.
@@ -200,7 +193,7 @@ pub fn Growth.cut(edit self, strut: Int) fails Refusal {
 
   if not @frame.members.any(member => member.strut == strut) { fail :not_a_member(strut) }
   var skeleton = @skeleton
-  skeleton.remove(strut) catch refused {
+  skeleton.cut(strut) catch refused {
     match refused {
       Loose(loose) => {
         // A joint that has lost all its struts is free too, but that's no reason for the refusal.
@@ -228,9 +221,11 @@ fn Growth.regrow(edit self, take skeleton: Skeleton) fails Refusal {
   claim identical(@frame.history[..old @frame.history.size], old @frame.history)
   claim if succeeds { @skeleton.is_alive == (old skeleton).is_alive }
 
-  survivors = @survivors(skeleton.is_alive) else fail :beyond_precision
+  survivors =
+    solve_living(skeleton.lattice, @frame.members, skeleton.is_alive) else fail :beyond_precision
   struts = survivors.map(member => member.strut)
-  members = build(skeleton.lattice, @budget, @bracing, struts, survivors.map(work_of))
+  work = survivors.map(member => member.work())
+  members = build(skeleton.lattice, @budget, @bracing, struts, work)
   stage = measure(skeleton.lattice, members) else fail :beyond_precision
 
   // This carries the skeleton's rules about support and rigidity over to the members.
@@ -239,86 +234,6 @@ fn Growth.regrow(edit self, take skeleton: Skeleton) fails Refusal {
   @skeleton = skeleton
   @frame.members = members
   @frame.history.push(stage)
-}
-
-// Volumes in proportion to this strain every member equally, which is the stiffest way to carry the
-// present forces.
-fn work_of(member: Member) -> F64 { member.effort() * member.length }
-
-// Returns the members that have faded, idlest first, so that where a load needs one of several, the
-// best of them is kept. With bracing it's longest first, so that the braces stay close, and equal
-// lengths are left in the lattice's order, so that the braces tend to stay on one side.
-fn Growth.faded_members(self) -> List<Member> {
-  claim every member in result { member.is_of(@skeleton.lattice) }
-
-  members = @frame.members
-  efforts = members.map(member => member.effort())
-  work = List.filled_by(members.size, at => efforts[at] * members[at].length)
-  average_effort = math.sum(efforts) / F64(members.size)
-  work_per_unit = math.sum(work) / F64(@budget)
-
-  // A brace's least share keeps it working a little, so it may never fade in the usual way.
-  to_earn = if @bracing is some(fraction) {
-    material.least_shares(@budget, members.map(member => member.length), fraction)
-  } else {
-    List.filled(members.size, 1)
-  }
-
-  var faded = List<Member>()
-  for at, member in members {
-    // A strut that doesn't earn its units has faded too, unless it's only short, and works hard.
-    limit = if work[at] < work_per_unit * F64(to_earn[at]) { 1.0 } else { @fade_below }
-    if efforts[at] < limit * average_effort { faded.push(member) }
-  }
-
-  faded.sorted_by(member => if @bracing is none { member.effort() } else { -member.length })
-}
-
-// Says whether a faded member is worth trying in this round. A braced frame is only pruned in a
-// clear-out, every tenth round. If its joints went as each one faded, they'd leave a lace of holes,
-// and every joint that was left would be needed to hold that rigid.
-fn Growth.is_due(self, member: Member) -> Bool {
-  if @bracing is not none { return @frame.is_before_tenth_round() }
-  earlier = @faded_at.get(member.strut) else return true
-  member.effort() < earlier / 2.0
-}
-
-// A thin strut that braces a slight kink in a thick one may be all that saves the frame from huge
-// forces elsewhere. The loads would still be supported without it, but barely. Where the kink is
-// too slight for the solver to show the whole detour, that counts as a long one.
-fn Growth.has_short_detours(self, is_alive: [Bool]) -> Bool {
-  require is_alive.size == @skeleton.is_alive.size
-
-  survivors = @survivors(is_alive) else return false
-  removed_work = math.sum_of(@frame.members.filter(member => not is_alive[member.strut]), work_of)
-  ratio = if @bracing is none { detour_ratio } else { clear_out_detour_ratio }
-  limit = math.sum_of(@frame.members, work_of) * (1.0 + detour_slack) + ratio * removed_work
-  math.sum_of(survivors, work_of) <= limit
-    and not kinks.overlooks_more(@skeleton.lattice, @frame.members, survivors)
-}
-
-// Returns the living members, with their present units and the forces that they'd carry alone.
-fn Growth.survivors(self, is_alive: [Bool]) -> List<Member>? {
-  require is_alive.size == @skeleton.is_alive.size
-
-  claim if result is some(members) {
-    members.size <= @frame.members.size and are_in_order(members)
-  }
-
-  claim if result is some(members) {
-    every member in members { member.is_of(@skeleton.lattice) }
-  }
-
-  claim if result is some(members) {
-    every strut, alive in is_alive {
-      has_strut(members, strut) == (alive and has_strut(@frame.members, strut))
-    }
-  }
-
-  living = @frame.members.filter(member => is_alive[member.strut])
-  if living.size == @frame.members.size { return living }
-  struts = living.map(member => member.strut)
-  solve_members(@skeleton.lattice, struts, living.map(member => member.units))
 }
 
 // Makes a member of each strut, with its share of the budget.

@@ -1,5 +1,5 @@
 import ./frame { Stage }
-import ./samples { load, sketch }
+import ./samples { load, shortcut, sketch }
 
 // Makes a frame that has lost no struts as thick as a test needs it.
 fn Growth.set_units(edit self, units: [Int]) {
@@ -16,13 +16,6 @@ fn growth_with(lattice: Lattice, units: [Int], fade_below: Fraction) -> Growth {
 fn Growth.struts_after_step(edit self) -> List<Int> {
   @step()
   @frame.members.map(member => member.strut)
-}
-
-// A weight on two cables at right angles, and on strut 2, which goes straight up. For each unit of
-// force, the cables do 2 units of work, and strut 2 does `length`.
-fn shortcut(length: F64) -> Lattice {
-  joints = [(0.0, 0.0), (-1.0, 1.0), (1.0, 1.0), (0.0, length)]
-  sketch(joints, [(0, 1), (0, 2), (0, 3)], [1, 2, 3], [load(0, 0.0, -1.0)])
 }
 
 test "of two faded struts that a breeze could use, the busier is kept" {

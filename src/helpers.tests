@@ -1,8 +1,11 @@
-// Ways to read, settle and check a frame that several tests share.
+// Ways to read, prune, settle and check a frame that several tests share.
 import ./frame { Frame }
 import ./growth { Growth }
 import ./lattice { Lattice }
 import ./model
+import ./pruning { Detours }
+import ./support { Skeleton }
+import ./thinning
 
 pub fn struts_of(frame: Frame) -> List<Int> { frame.members.map(member => member.strut) }
 
@@ -46,4 +49,13 @@ pub fn check_by_textbook(lattice: Lattice, frame: Frame) {
       expect member.tensions[set].is_near(expected[member.strut], 1e-6)
     }
   }
+}
+
+// Finds every detour short, since it knows of no members. That leaves the shape alone to decide
+// what's pruned.
+pub fn no_detours(lattice: Lattice) -> Detours { Detours(lattice, [], 0.0) }
+
+pub fn thin_by_shape(edit skeleton: Skeleton, faded: [Int]) {
+  lattice = copy skeleton.lattice
+  thinning.remove_faded(edit skeleton, faded, no_detours(lattice))
 }

@@ -104,3 +104,10 @@ pub fn post_with_ledge() -> Lattice {
   lattice.struts += [Strut { from: 2, to: 3 }, Strut { from: 1, to: 3 }]
   lattice
 }
+
+// A weight on two cables at right angles, and on strut 2, which goes straight up. For each unit of
+// force, the cables do 2 units of work, and strut 2 does `length`.
+pub fn shortcut(length: F64) -> Lattice {
+  joints = [(0.0, 0.0), (-1.0, 1.0), (1.0, 1.0), (0.0, length)]
+  sketch(joints, [(0, 1), (0, 2), (0, 3)], [1, 2, 3], [load(0, 0.0, -1.0)])
+}

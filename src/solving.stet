@@ -1,6 +1,6 @@
 // Works out the forces in a frame's members.
 import ./balance { are_balanced }
-import ./frame { Member }
+import ./frame { Member, are_in_order, has_strut }
 import ./lattice { Lattice }
 import ./springs { Springs }
 
@@ -57,4 +57,26 @@ pub spec fn are_solved(lattice: Lattice, members: [Member]) -> Bool {
       members.map(member => member.units),
     ) is some(solved)
     and identical(solved, members)
+}
+
+// Returns the living members, with their present units and the forces that they'd carry alone.
+pub fn solve_living(lattice: Lattice, members: [Member], is_alive: [Bool]) -> List<Member>? {
+  proved require lattice.has_its_joints(), every member in members { member.is_of(lattice) }
+  proved require is_alive.size == lattice.struts.size
+
+  claim if result is some(solved) { solved.size <= members.size }
+  claim if result is some(solved) and are_in_order(members) { are_in_order(solved) }
+  claim if result is some(solved) {
+    every member in solved { member.is_of(lattice) }
+  }
+
+  claim if result is some(solved) {
+    every strut, alive in is_alive {
+      has_strut(solved, strut) == (alive and has_strut(members, strut))
+    }
+  }
+
+  living = members.filter(member => is_alive[member.strut])
+  if living.size == members.size { return living }
+  solve_members(lattice, living.map(member => member.strut), living.map(member => member.units))
 }

@@ -1,8 +1,8 @@
-// Decides whether a set of struts supports the loads, and prunes those that aren't needed. That
+// Decides whether a set of struts supports the loads, and lets no strut go that they need. That
 // depends only on the frame's shape, and never on how thick its struts are.
-import ./flags { are_marked, mark, marked, only_lose }
+import ./flags { marked }
 import ./lattice { Lattice, Load, are_on_joints }
-import ./rigidity { faded_joints, is_rigid, rigid_part, unbraced_joints }
+import ./rigidity { is_rigid, unbraced_joints }
 import ./springs { Shape, slight }
 
 // Loads that the frame has to be able to carry with no others on it.
@@ -72,8 +72,9 @@ pub fn Skeleton.brace(edit self) fails NotRigid {
   @is_braced = true
 }
 
-// Removes one strut and no other, or fails if a load needs it or it's needed as a brace.
-pub fn Skeleton.remove(edit self, strut: Int) fails Loose | NotRigid {
+// Makes the user's cut of one strut and no other, or fails if a load needs it or it's needed as a
+// brace.
+pub fn Skeleton.cut(edit self, strut: Int) fails Loose | NotRigid {
   proved require 0 <= strut < @is_alive.size
 
   claim identical(@lattice, old @lattice) and @is_braced == old @is_braced
@@ -98,104 +99,42 @@ pub fn Skeleton.remove(edit self, strut: Int) fails Loose | NotRigid {
   @is_alive = left
 }
 
-// Removes each of the faded struts in turn, unless a load needs it, it's needed as a brace, or
-// `is_acceptable` rejects the struts that would be left. A braced skeleton loses whole joints
-// instead, if any can go. A joint can only go while there are struts to spare that brace the rest.
-pub fn Skeleton.prune(edit self, faded: [Int], is_acceptable: fn([Bool]) -> Bool) {
-  proved require every strut in faded { 0 <= strut < @is_alive.size }
+// Says whether the loads would be supported by just the struts that are alive in `left`.
+pub fn Skeleton.would_stand(self, left: [Bool]) -> Bool {
+  proved require left.size == @is_alive.size
 
-  claim identical(@lattice, old @lattice) and identical(@demands, old @demands)
-  claim @is_braced == old @is_braced and @is_alive.size == old @is_alive.size
-
-  // Only faded struts are removed, and none comes back.
-  claim every strut, alive in @is_alive {
-    alive == (old @is_alive)[strut] or (not alive and faded.has(strut))
-  }
-
-  var is_faded = List.filled(@is_alive.size, false)
-  mark(edit is_faded, faded)
-  if @is_braced {
-    was_alive = @is_alive
-    @try_in_turn(faded_joints(@lattice, @is_alive, is_faded), is_faded, is_acceptable)
-    if @is_alive != was_alive { return }
-  }
-
-  var singles = List<List<Int>>()
-  for strut in faded { singles.push([strut]) }
-  @try_in_turn(singles, is_faded, is_acceptable)
+  meets_demands(@lattice, left, @demands)
 }
 
-// Makes each of the cuts that it can, in order. Whole runs are tried at once, since most can go.
-fn Skeleton.try_in_turn(
-  edit self,
-  cuts: [List<Int>],
-  is_faded: [Bool],
-  is_acceptable: fn([Bool]) -> Bool,
-) {
-  proved require is_faded.size == @is_alive.size
-  proved require every struts in cuts { are_marked(struts, is_faded) }
-
-  claim identical(@lattice, old @lattice) and identical(@demands, old @demands)
-  claim @is_alive.size == old @is_alive.size
-  claim @is_braced == old @is_braced and only_lose(@is_alive, old @is_alive, is_faded)
-
-  var done = 0, stride = cuts.size
-  while done < cuts.size {
-    decreases (cuts.size - done, stride)
-
-    run = cuts[done..].first_items(stride)
-    if @try_cuts(run, is_faded, is_acceptable) {
-      done += run.size
-      stride = 2 * run.size
-    } else if run.size == 1 {
-      done += 1
-    } else {
-      stride = run.size / 2
-    }
-  }
-}
-
-// Makes the cuts, unless what's left wouldn't stand or isn't acceptable. Returns whether it did.
-fn Skeleton.try_cuts(
-  edit self,
-  cuts: [List<Int>],
-  is_faded: [Bool],
-  is_acceptable: fn([Bool]) -> Bool,
-) -> Bool {
-  proved require is_faded.size == @is_alive.size
-  proved require every struts in cuts { are_marked(struts, is_faded) }
+// Prunes every strut that isn't alive in `left`.
+pub fn Skeleton.prune_to(edit self, take left: List<Bool>) {
+  proved require left.size == @is_alive.size, @would_stand(left)
+  proved require if @is_braced { is_rigid(@lattice, left) }
 
   claim identical(@lattice, old @lattice) and identical(@demands, old @demands)
 
-  // The quicker check in `stet add` needs the sizes claimed by themselves, here and in the helpers.
+  // The quicker check in `stet add` needs the sizes claimed by themselves, here and elsewhere.
   claim @is_alive.size == old @is_alive.size
-  claim @is_braced == old @is_braced and only_lose(@is_alive, old @is_alive, is_faded)
-
-  var left = without(@is_alive, cuts, is_faded)
-  if @is_braced {
-    left = rigid_part(@lattice, left, is_faded) else return false
-  }
-
-  if not (meets_demands(@lattice, left, @demands) and is_acceptable(left)) { return false }
+  claim @is_braced == old @is_braced and @is_alive == old left
 
   // Without this, the proof depends on a long search.
   proof demands_suffice(@lattice, left, @demands)
   @is_alive = left
-  true
 }
 
-fn without(is_alive: [Bool], cuts: [List<Int>], is_faded: [Bool]) -> List<Bool> {
-  proved require is_faded.size == is_alive.size
-  proved require every struts in cuts { are_marked(struts, is_faded) }
-  claim result.size == is_alive.size
-  claim only_lose(result, is_alive, is_faded)
+// It's the same skeleton as `earlier`, but may have lost some struts.
+pub spec fn Skeleton.is_part_of(self, earlier: Skeleton) -> Bool {
+  identical(@lattice, earlier.lattice)
+    and identical(@demands, earlier.demands)
+    and @is_braced == earlier.is_braced
+    and @is_alive.size == earlier.is_alive.size
+    and every strut, alive in @is_alive { not alive or earlier.is_alive[strut] }
+}
 
-  var left = copy is_alive
-  for struts in cuts {
-    for strut in struts { left[strut] = false }
-  }
-
-  left
+// It's part of `earlier`, and has lost only struts that had faded.
+pub spec fn Skeleton.only_lost(self, earlier: Skeleton, faded: [Int]) -> Bool {
+  @is_part_of(earlier)
+    and every strut, alive in @is_alive { alive == earlier.is_alive[strut] or faded.has(strut) }
 }
 
 fn whole_shape(lattice: Lattice) -> Shape {

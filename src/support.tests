@@ -1,7 +1,8 @@
 import random
-import ./lattice { Strut, Support, Vector }
+import ./helpers { thin_by_shape }
+import ./lattice { Support }
 import ./model { Balanceable }
-import ./samples { bracket, cantilever, load, random_gappy, random_rigid, see_saw, sketch }
+import ./samples { bracket, cantilever, load, random_gappy, see_saw, sketch }
 
 test "a square with no diagonal carries a weight, but not a push from the side" {
   corners = [(0.0, 0.0), (1.0, 0.0), (1.0, 1.0), (0.0, 1.0)]
@@ -58,21 +59,21 @@ test "refusals agree with textbook statics" (seed: u32) {
 test "a strut that only a tiny load needs is kept" {
   loads = [load(2, 1e15, 0.0), load(2, 0.0, 1e-15)]
   var skeleton = Skeleton(Lattice { ..bracket(), load_sets: [loads] })
-  skeleton.prune([1, 0], _ => true)
+  thin_by_shape(edit skeleton, [1, 0])
   expect skeleton.is_alive == [true, true]
 }
 
-test "loads that balance each other aren't cut off from their support" {
+test "loads that balance each other keep the struts to their support" {
   squeeze = [load(1, 1.0, 0.0), load(2, -1.0, 0.0)]
   var skeleton =
     Skeleton(sketch([(0.0, 0.0), (1.0, 0.0), (2.0, 0.0)], [(0, 1), (1, 2)], [0], squeeze))
-  skeleton.prune([0], _ => true)
+  thin_by_shape(edit skeleton, [0])
   expect skeleton.is_alive == [true, true]
 }
 
 test "a see-saw keeps the struts that balance it" {
   var skeleton = Skeleton(see_saw())
-  skeleton.prune([0, 1, 2], _ => true)
+  thin_by_shape(edit skeleton, [0, 1, 2])
   expect skeleton.is_alive == [true, true, true]
 }
 
@@ -82,35 +83,8 @@ test "a slight squeeze keeps its strut, though both its joints have large loads"
   pulls: List<Load> = [load(0, 0.0, -1.0), load(1, 0.0, -1.0), load(2, 0.0, 1.0), load(3, 0.0, 1.0)]
   squeeze = [load(0, 1e-12, 0.0), load(1, -1e-12, 0.0)]
   var skeleton = Skeleton(sketch(corners, [(0, 2), (1, 3), (0, 1), (2, 3)], [], pulls + squeeze))
-  skeleton.prune([0, 1, 2, 3], _ => true)
+  thin_by_shape(edit skeleton, [0, 1, 2, 3])
   expect skeleton.is_alive == [true, true, true, false]
-}
-
-test "pruning agrees with trying one strut at a time by textbook statics" (seed: u32) {
-  var rng = random.new(seed)
-  lattice = random_rigid(edit rng)
-  var faded = List.filled_by(lattice.struts.size, strut => strut).filter(_ => rng.chance(0.8))
-  rng.shuffle(edit faded)
-  var is_alive = lattice.struts.map(_ => true)
-  for strut in faded {
-    is_alive[strut] = false
-    balanceable = Balanceable(lattice, is_alive)
-    is_alive[strut] =
-      lattice.load_sets.any(set => set.any(one => not balanceable.has(lattice, [one])))
-  }
-
-  var skeleton = Skeleton(lattice)
-  skeleton.prune(faded[..faded.size / 2], _ => true)
-  skeleton.prune(faded, _ => true)
-  expect skeleton.is_alive == is_alive
-}
-
-test "a strut is kept if the caller rejects the frame without it" {
-  var lattice = bracket()
-  lattice.struts += bracket().struts
-  var skeleton = Skeleton(lattice)
-  skeleton.prune([0, 1], is_alive => is_alive[0])
-  expect skeleton.is_alive == [true, false, true, true]
 }
 
 test "a load is supported if at most 1e-10 of it is left over" {
@@ -167,52 +141,11 @@ test "however light a load is, struts take it to a support or to a heavier load"
     return
   }
 
-  skeleton.prune(List.filled_by(lattice.struts.size, strut => strut), _ => true)
+  thin_by_shape(edit skeleton, List.filled_by(lattice.struts.size, strut => strut))
   for tier in tiers {
     expect Balanceable(lattice, skeleton.is_alive).has(lattice, tier)
     lattice.supports += tier.map(one => Support { joint: one.joint })
   }
-}
-
-test "a braced joint goes once all its struts have faded, and single struts wait for that" {
-  var lattice = bracket()
-  lattice.joints.push(Vector { x: 4.0, y: 3.0 })
-  lattice.struts += [Strut { from: 1, to: 3 }, Strut { from: 2, to: 3 }, lattice.struts[0]]
-  var skeleton = Skeleton(lattice)
-  skeleton.brace()
-  skeleton.prune([2], _ => true)
-  expect skeleton.is_alive == [true, true, true, true, true]
-  skeleton.prune([4, 2, 3], _ => true)
-  expect skeleton.is_alive == [true, true, false, false, true]
-  skeleton.prune([4], _ => true)
-  expect skeleton.is_alive == [true, true, false, false, false]
-}
-
-test "of two idle joints that could brace a post, the nearer is kept" {
-  (left, right, is_left_kept) = each((-1.0, 2.0, true), (-2.0, 1.0, false))
-  joints = [(0.0, 0.0), (0.0, 2.0), (left, 2.0), (right, 2.0), (-3.0, 0.0), (3.0, 0.0)]
-  struts = [(0, 1), (2, 1), (2, 0), (2, 4), (3, 1), (3, 0), (3, 5)]
-  var skeleton = Skeleton(sketch(joints, struts, [0, 4, 5], [load(1, 0.0, -1.0)]))
-  skeleton.brace()
-  skeleton.prune([1, 2, 3, 4, 5, 6], _ => true)
-  expect skeleton.is_alive[1..] == List.filled(3, is_left_kept) + List.filled(3, not is_left_kept)
-}
-
-test "a braced skeleton stays rigid, and keeps no faded strut or joint that could go" (seed: u32) {
-  var rng = random.new(seed)
-  lattice = random_rigid(edit rng)
-  var faded = List.filled_by(lattice.struts.size, strut => strut).filter(_ => rng.chance(0.9))
-  rng.shuffle(edit faded)
-  var skeleton = Skeleton(lattice)
-  skeleton.brace()
-  loop {
-    was_alive = skeleton.is_alive
-    skeleton.prune(faded, _ => true)
-    expect model.stands_braced(lattice, skeleton.is_alive)
-    if skeleton.is_alive == was_alive { break }
-  }
-
-  expect model.spare_parts(lattice, skeleton.is_alive, faded) == []
 }
 
 test "a kinked run beside a cable doesn't stop it from pulling with 100 times its load" {
