@@ -5,7 +5,8 @@
 // too weak to matter beside a strut. Whatever the struts can't carry ends up on the tethers.
 import random
 import ./band { Entry, Factor }
-import ./lattice { Lattice, Load, Vector, are_on_joints }
+import ./lattice { Lattice, Load, Strut, Vector, are_on_joints }
+import ./ordering { banded_order }
 
 // The square root of a tether's stiffness, as a fraction of that of its joint's stiffest strut. It
 // has to be well above a float's rounding, and well below the softest way in which a frame bends.
@@ -95,7 +96,8 @@ fn assemble(lattice: Lattice, roots: [F64]) -> Springs {
   }
 
   var joints = lattice.freedoms().map(freedom => Joint { column: 0, freedom, scale: 1.0 })
-  for place, joint in banded_order(joints.size, springs) {
+  ends = springs.map(spring => Strut { from: spring.from, to: spring.to })
+  for place, joint in banded_order(joints.size, ends) {
     joints[joint].column = 2 * place
     if stiffest[joint] > 0.0 { joints[joint].scale = stiffest[joint] }
   }
@@ -173,61 +175,6 @@ fn Joint.entries(self, pull: Vector) -> List<Entry> {
   scaled = pull * @freedom / @scale
   [Entry { column: @column, value: scaled.x }, Entry { column: @column + 1, value: scaled.y }]
 }
-
-// Orders the joints so that neighbors are close together, however the user numbered them. Each
-// connected piece is swept breadth first, from one of its far ends.
-fn banded_order(joint_count: Size, springs: [Spring]) -> List<Int> {
-  proved require are_between_joints(springs, joint_count)
-  claim result.size <= joint_count and are_joints(result, joint_count)
-
-  var neighbors = List.filled(joint_count, List<Int>())
-  for spring in springs {
-    neighbors[spring.from].push(spring.to)
-    neighbors[spring.to].push(spring.from)
-  }
-
-  var is_seen = List.filled(joint_count, false), is_placed = List.filled(joint_count, false)
-  var order = List<Int>()
-  for joint in 0..joint_count {
-    invariant order.size + unmarked(is_placed) == joint_count and are_joints(order, joint_count)
-
-    far_end = sweep(neighbors, edit is_seen, joint).last() else continue
-    order.append(sweep(neighbors, edit is_placed, far_end))
-  }
-
-  order
-}
-
-// Marks the joints that `start` leads to through unmarked ones, and returns them breadth first. The
-// graph package does this too, but isn't proved never to panic.
-fn sweep(neighbors: [List<Int>], edit is_marked: [Bool], start: Int) -> List<Int> {
-  proved require neighbors.size == is_marked.size, 0 <= start < is_marked.size
-  proved require every list in neighbors { are_joints(list, is_marked.size) }
-  claim are_joints(result, is_marked.size)
-  claim result.size + unmarked(is_marked) == unmarked(old is_marked)
-
-  if is_marked[start] { return [] }
-  is_marked[start] = true
-  var reached: List<Int> = [start]
-  for done in 0..neighbors.size {
-    joint = reached.get(done) else break
-    for next in neighbors[joint] {
-      invariant reached.size + unmarked(is_marked) == unmarked(old is_marked)
-
-      if is_marked[next] { continue }
-      is_marked[next] = true
-      reached.push(next)
-    }
-  }
-
-  reached
-}
-
-spec fn are_joints(numbers: [Int], joint_count: Int) -> Bool {
-  every number in numbers { 0 <= number < joint_count }
-}
-
-spec fn unmarked(is_marked: [Bool]) -> Int { is_marked.count(marked => not marked) }
 
 // Returns the joint that gives way most, unless that's negligible beside the largest load.
 fn Springs.most_yielding(self, loads: [Load]) -> Int? {

@@ -39,24 +39,6 @@ test "tensions agree with the textbook method" (seed: u32) {
   expect are_near(solved(lattice, units), model.tensions(lattice, units, lattice.load_sets[0]))
 }
 
-test "each joint is placed once and near its neighbors, however they're numbered" (seed: u32) {
-  // A boom that's two joints deep is cut in two, and there's a spare joint.
-  var rng = random.new(seed), boom = cantilever(30, 2, 1)
-  boom.struts.retain(strut => (strut.from % 30 < 10) == (strut.to % 30 < 10))
-  var numbers = List.filled_by(61, joint => joint)
-  rng.shuffle(edit numbers)
-  springs = Shape(boom, boom.struts.map(_ => true)).springs.springs.map(spring => {
-    Spring { ..spring, from: numbers[spring.from], to: numbers[spring.to] }
-  })
-
-  order = banded_order(61, springs)
-  expect order.sorted() == numbers.sorted()
-
-  // From a corner, the sweep reaches three joints and then two at a time.
-  places = List.filled_by(61, joint => order.find(joint) else panic("unplaced"))
-  expect springs.all(spring => (places[spring.from] - places[spring.to]).abs() <= 4)
-}
-
 test "the quick check of a load never differs from solving for it" (seed: u32) {
   var rng = random.new(seed)
   lattice = random_gappy(edit rng)
