@@ -5,7 +5,7 @@
 // up its force a little more in each round.
 import ./frame { Member }
 import ./lattice { Lattice, Vector }
-import ./springs { Shape }
+import ./shape { Shape }
 
 // This fraction of the largest tension is too little to matter, and is well above its rounding.
 const negligible = 1e-13

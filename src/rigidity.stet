@@ -1,7 +1,7 @@
 // Decides whether a set of struts is rigid. Like support, that depends only on the frame's shape.
 import ./flags { marked }
 import ./lattice { Lattice, Load, Vector }
-import ./springs { Shape }
+import ./shape { Shape }
 
 const pushes = [Vector { x: 1.0, y: 0.0 }, Vector { x: 0.0, y: 1.0 }]
 

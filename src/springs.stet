@@ -3,7 +3,6 @@
 // A frame that carries its loads can still be loose in ways that no load tries, and then its
 // equations have no single answer. So each joint is tied to the ground by a tether, a spring far
 // too weak to matter beside a strut. Whatever the struts can't carry ends up on the tethers.
-import random
 import ./band { Entry, Factor }
 import ./lattice { Lattice, Load, Strut, Vector, are_on_joints }
 import ./ordering { banded_order }
@@ -26,27 +25,6 @@ const max_corrections = 6
 // If more than this is still left over after the corrections, the fine tethers are tried.
 const tolerated_imbalance = 1e-9
 
-// A load is carried if no tether takes more than this fraction of it. It has to be below
-// `usual_tether`, or what's let through could pull hard on a run that's only kinked by rounding.
-const carried_tolerance = 1e-10
-
-// A slight kink leaves up to half of `usual_tether` times the struts' forces on the tethers, though
-// the struts could carry that too. So if they take no more than this, the fine tethers decide. It
-// has to be below the imbalance that a frame is allowed, in case no solve can find those forces.
-const kink_tolerance = 5e-7
-
-// A load is plainly carried if it does at most this much work along each of a shape's motions. One
-// that's only just over `carried_tolerance` has less than one chance in a million of that, and the
-// chance falls with the cube of what's left over.
-const plain_tolerance = carried_tolerance / 100.0
-
-// A load is slight if it's less than this fraction of the largest that it stands with.
-pub const slight = 1e-6
-
-// A joint is free if its tether takes more than this when every joint is pushed by about 1.
-const free_tolerance = 1e-6
-
-// `freedom` is 1 along an axis that the joint may move on, and 0 along one that a support holds.
 // The joint's equations are numbers `column` and `column + 1`, and are divided by `scale`.
 type Joint { column: Size, freedom: Vector, scale: F64 }
 
@@ -71,7 +49,14 @@ spec fn are_between_joints(springs: [Spring], joint_count: Int) -> Bool {
   }
 }
 
-pub spec fn Springs.joint_count(self) -> Int { @joints.size }
+pub fn Springs.joint_count(self) -> Size { @joints.size }
+
+// This is 1 along an axis that the joint may move on, and 0 along one that a support holds.
+pub fn Springs.freedom(self, joint: Int) -> Vector {
+  proved require 0 <= joint < @joint_count()
+
+  @joints[joint].freedom
+}
 
 // A strut's units are its volume, so its stiffness is its units over the square of its length.
 pub fn Springs.of_material(lattice: Lattice, units: [Int]) -> Springs {
@@ -79,6 +64,14 @@ pub fn Springs.of_material(lattice: Lattice, units: [Int]) -> Springs {
   claim result.joint_count() == lattice.joints.size and result.strut_count == units.size
 
   assemble(lattice, List.filled_by(units.size, at => F64(units[at]).sqrt() / lattice.length(at)))
+}
+
+// Each living strut has the same stiffness.
+pub fn Springs.of_shape(lattice: Lattice, is_alive: [Bool]) -> Springs {
+  proved require lattice.has_its_joints(), is_alive.size == lattice.struts.size
+  claim result.joint_count() == lattice.joints.size
+
+  assemble(lattice, is_alive.map(alive => if alive { 1.0 } else { 0.0 }))
 }
 
 fn assemble(lattice: Lattice, roots: [F64]) -> Springs {
@@ -107,7 +100,7 @@ fn assemble(lattice: Lattice, roots: [F64]) -> Springs {
 }
 
 // The same springs, with a pin at each load's joint.
-fn Springs.pinned_at(self, loads: [Load]) -> Springs {
+pub fn Springs.pinned_at(self, loads: [Load]) -> Springs {
   proved require are_on_joints(loads, @joint_count())
   claim result.joint_count() == @joint_count()
 
@@ -117,7 +110,7 @@ fn Springs.pinned_at(self, loads: [Load]) -> Springs {
 }
 
 // The same springs, on the fine tethers.
-fn Springs.finer(self) -> Springs {
+pub fn Springs.finer(self) -> Springs {
   claim result.joint_count() == @joint_count() and result.strut_count == @strut_count
 
   factor = factor_of(@joints, @springs, fine_tether)
@@ -176,27 +169,6 @@ fn Joint.entries(self, pull: Vector) -> List<Entry> {
   [Entry { column: @column, value: scaled.x }, Entry { column: @column + 1, value: scaled.y }]
 }
 
-// Returns the joint that gives way most, unless that's negligible beside the largest load.
-fn Springs.most_yielding(self, loads: [Load]) -> Int? {
-  proved require are_on_joints(loads, @joint_count())
-  claim if result is some(joint) { 0 <= joint < @joint_count() }
-
-  forces = @relative_forces(loads)
-  left_over = @uncarried(forces)
-  if are_within(left_over, carried_tolerance) { return none }
-  if are_within(left_over, kink_tolerance) and @carries_past_kinks(forces) { return none }
-  left_over.find_max_by(force => force.length())
-}
-
-// Says whether it's only a slight kink that keeps the struts from carrying the forces. The limit is
-// halved so that rounding can't pass a load that's really left over, and only just too large.
-fn Springs.carries_past_kinks(self, forces: [Vector]) -> Bool {
-  proved require forces.size == @joint_count()
-
-  are_within(@tether_forces(forces), kink_tolerance)
-    and are_within(@finer().uncarried(forces), carried_tolerance / 2.0)
-}
-
 // Returns each strut's tension under the net force on each joint. If the struts can't balance
 // those, that's only an attempt, so the caller has to check it.
 pub fn Springs.tensions(self, forces: [Vector]) -> List<F64> {
@@ -249,40 +221,20 @@ fn Springs.attempt(self, forces: [Vector]) -> Attempt {
 fn longest(forces: [Vector]) -> F64 { forces.map(force => force.length()).max() else 0.0 }
 
 // This is false for a NaN.
-fn are_within(forces: [Vector], limit: F64) -> Bool { forces.all(force => force.length() <= limit) }
-
-// The total force on each joint that no support takes directly, as a fraction of the largest load.
-fn Springs.relative_forces(self, loads: [Load]) -> List<Vector> {
-  proved require are_on_joints(loads, @joint_count())
-  claim result.size == @joint_count()
-
-  var forces = List.filled(@joints.size, Vector.zero())
-  largest = @largest_force(loads)
-  if largest == 0.0 { return forces }
-  for load in loads {
-    forces[load.joint] += load.force * @joints[load.joint].freedom / largest
-  }
-
-  forces
-}
-
-// The largest part of any load along an axis that its joint is free to move on.
-fn Springs.largest_force(self, loads: [Load]) -> F64 {
-  proved require are_on_joints(loads, @joint_count())
-
-  loads.map(load => (load.force * @joints[load.joint].freedom).max_abs_component()).max() else 0.0
+pub fn are_within(forces: [Vector], limit: F64) -> Bool {
+  forces.all(force => force.length() <= limit)
 }
 
 // A slender frame bends far enough to leave a little on its tethers. So the struts are given a
 // second try at that, and only what they can't carry at all remains.
-fn Springs.uncarried(self, forces: [Vector]) -> List<Vector> {
+pub fn Springs.uncarried(self, forces: [Vector]) -> List<Vector> {
   proved require forces.size == @joint_count()
   claim result.size == @joint_count()
 
   @tether_forces(@tether_forces(forces))
 }
 
-fn Springs.tether_forces(self, forces: [Vector]) -> List<Vector> {
+pub fn Springs.tether_forces(self, forces: [Vector]) -> List<Vector> {
   proved require forces.size == @joint_count()
   claim result.size == @joint_count()
 
@@ -307,92 +259,4 @@ fn Springs.displacements(self, forces: [Vector]) -> List<Vector> {
   @joints.map(
     joint => Vector { x: solved[joint.column], y: solved[joint.column + 1] } / joint.scale
   )
-}
-
-// Answers questions that are only about a frame's shape, so each living strut has the same
-// stiffness. Each motion is one in which the joints move without stretching a strut.
-pub type Shape { springs: Springs, motions: List<List<Vector>> }
-  claim every motion in @motions { motion.size == @springs.joint_count() }
-
-pub spec fn Shape.joint_count(self) -> Int { @springs.joint_count() }
-
-// Pushing all the joints at random stirs every way in which they're free to move. The seed is
-// fixed, and there are several pushes in case the motions cancel at a joint in one of them.
-pub fn Shape.new(lattice: Lattice, is_alive: [Bool]) -> Shape {
-  proved require lattice.has_its_joints(), is_alive.size == lattice.struts.size
-  claim result.joint_count() == lattice.joints.size
-
-  springs = assemble(lattice, is_alive.map(alive => if alive { 1.0 } else { 0.0 }))
-  var rng = random.new(1), motions = List<List<Vector>>()
-  for _ in 0..3 {
-    pushes =
-      springs.joints.map(joint => Vector { x: rng.normal(), y: rng.normal() } * joint.freedom)
-    motions.push(springs.uncarried(pushes))
-  }
-
-  Shape { springs, motions }
-}
-
-// Says of each joint whether it can move without stretching a strut.
-pub fn Shape.free_joints(self) -> List<Bool> {
-  claim result.size == @joint_count()
-
-  List.filled_by(@springs.joints.size, joint => {
-    @motions.any(motion => motion[joint].length() > free_tolerance)
-  })
-}
-
-// Returns a joint that gives way under loads that act together, or none if they're carried.
-pub fn Shape.yielding_joint(self, loads: [Load]) -> Int? {
-  proved require are_on_joints(loads, @joint_count())
-  claim if result is some(joint) { 0 <= joint < @joint_count() }
-
-  if loads is [load] and @plainly_carries(load) { return none }
-  if @springs.most_yielding(loads) is some(joint) { return joint }
-
-  // Large loads hide what's left of slight ones. But however they balance each other, struts have
-  // to take the slight ones to a support or to a larger one's joint, so that's tried separately.
-  var largest = @largest_force(loads)
-  for _ in loads {
-    limit = slight * largest
-    lighter = loads.filter(load => @largest_force([load]) < limit)
-    largest = @largest_force(lighter)
-    if largest == 0.0 { break }
-    heavier = loads.filter(load => @largest_force([load]) >= limit)
-    if @springs.pinned_at(heavier).most_yielding(lighter) is some(joint) { return joint }
-  }
-
-  none
-}
-
-// A load is carried if no free motion moves its joint along it. That needs no solving, which
-// matters since every load is checked each time that a strut is tried.
-fn Shape.plainly_carries(self, load: Load) -> Bool {
-  proved require 0 <= load.joint < @joint_count()
-
-  force = load.force * @springs.joints[load.joint].freedom
-  size = force.max_abs_component()
-  size == 0.0
-    or @motions.all(motion => motion[load.joint].dot(force / size).abs() <= plain_tolerance)
-}
-
-pub fn Shape.largest_force(self, loads: [Load]) -> F64 {
-  proved require are_on_joints(loads, @joint_count())
-
-  @springs.largest_force(loads)
-}
-
-// For each set of forces, returns the most that a joint leaves on its usual tether, but not on a
-// fine one. That's the part which only a very slight kink could carry.
-pub fn Shape.forces_on_kinks(self, sets: [List<Vector>]) -> List<F64> {
-  proved require every forces in sets { forces.size == @joint_count() }
-  claim result.size == sets.size
-
-  finer = @springs.finer()
-  sets.map(forces => {
-    (usual, fine) = (@springs.uncarried(forces), finer.uncarried(forces))
-
-    // The fine solve is only good to a few digits, so it's given a wide margin.
-    List.filled_by(usual.size, at => usual[at].length() - 2.0 * fine[at].length()).max() else 0.0
-  })
 }

@@ -1,6 +1,6 @@
 import random
 import ./model
-import ./samples { are_near, bracket, cantilever, load, random_gappy, random_rigid, sketch }
+import ./samples { are_near, bracket, cantilever, load, random_rigid, sketch }
 
 fn solved(lattice: Lattice, units: [Int]) -> List<F64> {
   Springs.of_material(lattice, units).tensions(lattice.net_forces(lattice.load_sets[0]))
@@ -37,19 +37,6 @@ test "tensions agree with the textbook method" (seed: u32) {
   lattice = random_rigid(edit rng)
   units = lattice.struts.map(_ => 1 + rng.below(1000))
   expect are_near(solved(lattice, units), model.tensions(lattice, units, lattice.load_sets[0]))
-}
-
-test "the quick check of a load never differs from solving for it" (seed: u32) {
-  var rng = random.new(seed)
-  lattice = random_gappy(edit rng)
-  shape = Shape(lattice, lattice.struts.map(_ => true))
-  for at, strut in lattice.struts {
-    // The load is along a strut, or off it by anything down to a rounding error.
-    aside = Vector { x: rng.normal(), y: rng.normal() } * 0.1.powi(rng.below(18))
-    force = (lattice.direction(at) + aside) * [1e-300, 1.0, 1e300][rng.below(3)]
-    loads = [Load { joint: strut.to, force }]
-    expect shape.yielding_joint(loads) == shape.springs.most_yielding(loads)
-  }
 }
 
 test "thin struts carry a load across a slight kink, though thick ones end at its joint" {

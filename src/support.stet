@@ -3,7 +3,7 @@
 import ./flags { marked }
 import ./lattice { Lattice, Load, are_on_joints }
 import ./rigidity { is_rigid, unbraced_joints }
-import ./springs { Shape, slight }
+import ./shape { Shape, slight }
 
 // Loads that the frame has to be able to carry with no others on it.
 type Demand { load_set: Int, loads: List<Load> }
