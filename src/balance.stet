@@ -2,7 +2,7 @@
 import ./frame { Member }
 import ./lattice { Lattice, Vector }
 
-// The force that may be left over at a joint, as a fraction of its set's largest load.
+// The force that may be unbalanced at a joint, as a fraction of its set's largest load.
 const allowed_imbalance = 1e-6
 
 // Adds up the forces on each joint afresh, from the very numbers that the user will get. It's false

@@ -1,28 +1,24 @@
 // Judges which loads a set of struts carries, and which joints move freely. That goes by how much
 // of a force is uncarried, as springs.stet puts it.
 import random
+import ./kinks
 import ./lattice { Lattice, Load, Vector, are_on_joints }
 import ./springs { Springs, are_within }
 
-// A load is carried if no tether takes more than this fraction of it. It has to be below
-// the springs' `usual_tether`, or what's let through could pull hard on a run that's only kinked by
-// rounding.
+// A load is carried if no more than this fraction of it is uncarried at any joint. It has to be
+// below the springs' `usual_tether`, or what's let through could pull hard on a run that's only
+// kinked by rounding.
 const carried_tolerance = 1e-10
-
-// A slight kink leaves up to half of `usual_tether` times the struts' forces on the tethers, though
-// the struts could carry that too. So if they take no more than this, the fine tethers decide. It
-// has to be below the imbalance that a frame is allowed, in case no solve can find those forces.
-const kink_tolerance = 5e-7
 
 // A load is plainly carried if it does at most this much work along each of a shape's motions. One
 // that's only just over `carried_tolerance` has less than one chance in a million of that, and the
-// chance falls with the cube of what's left over.
+// chance falls with the cube of what's uncarried.
 const plain_tolerance = carried_tolerance / 100.0
 
 // A load is slight if it's less than this fraction of the largest that it stands with.
 pub const slight = 1e-6
 
-// A joint is free if its tether takes more than this when every joint is pushed by about 1.
+// A joint is free if more than this is uncarried there when every joint is pushed by about 1.
 const free_tolerance = 1e-6
 
 // Answers questions that are only about a frame's shape, so each living strut has the same
@@ -68,8 +64,9 @@ pub fn Shape.yielding_joint(self, loads: [Load]) -> Int? {
   if loads is [load] and @plainly_carries(load) { return none }
   if most_yielding(@springs, loads) is some(joint) { return joint }
 
-  // Large loads hide what's left of slight ones. But however they balance each other, struts have
-  // to take the slight ones to a support or to a larger one's joint, so that's tried separately.
+  // Large loads hide what's uncarried of slight ones. But however they balance each other, struts
+  // have to take the slight ones to a support or to a larger one's joint, so that's tried
+  // separately.
   var largest = @largest_force(loads)
   for _ in loads {
     limit = slight * largest
@@ -100,21 +97,6 @@ pub fn Shape.largest_force(self, loads: [Load]) -> F64 {
   largest_force(@springs, loads)
 }
 
-// For each set of forces, returns the most that a joint leaves on its usual tether, but not on a
-// fine one. That's the part which only a very slight kink could carry.
-pub fn Shape.forces_on_kinks(self, sets: [List<Vector>]) -> List<F64> {
-  proved require every forces in sets { forces.size == @joint_count() }
-  claim result.size == sets.size
-
-  finer = @springs.finer()
-  sets.map(forces => {
-    (usual, fine) = (@springs.uncarried(forces), finer.uncarried(forces))
-
-    // The fine solve is only good to a few digits, so it's given a wide margin.
-    List.filled_by(usual.size, at => usual[at].length() - 2.0 * fine[at].length()).max() else 0.0
-  })
-}
-
 // Returns the joint that gives way most, unless that's negligible beside the largest load.
 fn most_yielding(springs: Springs, loads: [Load]) -> Int? {
   proved require are_on_joints(loads, springs.joint_count())
@@ -123,17 +105,8 @@ fn most_yielding(springs: Springs, loads: [Load]) -> Int? {
   forces = relative_forces(springs, loads)
   uncarried = springs.uncarried(forces)
   if are_within(uncarried, carried_tolerance) { return none }
-  if are_within(uncarried, kink_tolerance) and carries_past_kinks(springs, forces) { return none }
+  if kinks.carries_past_kinks(springs, forces, uncarried, carried_tolerance) { return none }
   uncarried.find_max_by(force => force.length())
-}
-
-// Says whether it's only a slight kink that keeps the struts from carrying the forces. The limit is
-// halved so that rounding can't pass a load that's really left over, and only just too large.
-fn carries_past_kinks(springs: Springs, forces: [Vector]) -> Bool {
-  proved require forces.size == springs.joint_count()
-
-  are_within(springs.tether_forces(forces), kink_tolerance)
-    and are_within(springs.finer().uncarried(forces), carried_tolerance / 2.0)
 }
 
 // The total force on each joint that no support takes directly, as a fraction of the largest load.

@@ -1,7 +1,8 @@
 // Works out the forces in a frame's members.
 import ./balance { are_balanced }
 import ./frame { Member, are_in_order, has_strut }
-import ./lattice { Lattice }
+import ./kinks
+import ./lattice { Lattice, Vector }
 import ./springs { Springs }
 
 // Makes a member of each strut with its units, and solves them under every load set. Returns none
@@ -24,7 +25,7 @@ pub fn solve_members(lattice: Lattice, struts: [Int], units: [Int]) -> List<Memb
   var all_units = List.filled(lattice.struts.size, 0)
   for at, strut in struts { all_units[strut] = units[at] }
   springs = Springs.of_material(lattice, all_units)
-  solutions = lattice.load_sets.map(loads => springs.tensions(lattice.net_forces(loads)))
+  solutions = lattice.load_sets.map(loads => tensions_under(springs, lattice.net_forces(loads)))
 
   // `stet prove` finds this by itself, but the quicker check in `stet add` doesn't.
   prove every tensions in solutions { tensions.size == lattice.struts.size }
@@ -43,6 +44,20 @@ pub fn solve_members(lattice: Lattice, struts: [Int], units: [Int]) -> List<Memb
 
   if not are_balanced(lattice, members) { return none }
   members
+}
+
+// Returns each strut's tension under the net force on each joint. If the struts can't balance
+// those, that's only an attempt, so the caller has to check it.
+fn tensions_under(springs: Springs, forces: [Vector]) -> List<F64> {
+  proved require forces.size == springs.joint_count()
+  claim result.size == springs.strut_count
+
+  largest = forces.map(force => force.max_abs_component()).max() else 0.0
+  if largest == 0.0 { return List.filled(springs.strut_count, 0.0) }
+
+  relative = forces.map(force => force / largest)
+  best = kinks.better_attempt(springs, relative, springs.attempt(relative))
+  best.tensions.map(tension => tension * largest)
 }
 
 // The tensions are the solver's answer for these very struts and units, and they balance the loads.

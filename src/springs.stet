@@ -1,29 +1,27 @@
 // Solves a lattice as a system of linear springs.
 //
-// A frame that carries its loads can still be loose in ways that no load tries, and then its
+// A frame that carries its loads can still move freely in ways that no load tries, and then its
 // equations have no single answer. So each joint is tied to the ground by a tether, a spring far
 // too weak to matter beside a strut. Whatever the struts can't carry ends up on the tethers.
+//
+// A force on a joint can be left over in three senses:
+// - It's *unbalanced* if a given answer's tensions don't cancel it. A better answer may.
+// - It's *on the tethers* if they take it in one solve. That has some that the struts could carry.
+// - It's *uncarried* if it's still on the tethers after the struts have had a second try.
 import ./band { Entry, Factor }
 import ./lattice { Lattice, Load, Strut, Vector, are_on_joints }
 import ./ordering { banded_order }
 
 // The square root of a tether's stiffness, as a fraction of that of its joint's stiffest strut. It
 // has to be well above a float's rounding, and well below the softest way in which a frame bends.
+// A slight kink is softer still, which kinks.stet deals with.
 const usual_tether = 1e-9
 
-// Rounded joints put slight kinks in a frame, which give it softer ways to bend than that. Where
-// the usual tethers get in the way of those, the frame is solved again with these. They're too near
-// a float's rounding for everyday use.
-const fine_tether = 1e-13
-
-// The force that may be left over at a joint, as a fraction of the largest net force, before the
-// tensions are corrected again.
+// The tensions are corrected until no more than this is unbalanced at any joint, as a fraction of
+// the largest net force.
 const wanted_imbalance = 1e-11
 
 const max_corrections = 6
-
-// If more than this is still left over after the corrections, the fine tethers are tried.
-const tolerated_imbalance = 1e-9
 
 // The joint's equations are numbers `column` and `column + 1`, and are divided by `scale`.
 type Joint { column: Size, freedom: Vector, scale: F64 }
@@ -109,18 +107,12 @@ pub fn Springs.pinned_at(self, loads: [Load]) -> Springs {
   Springs { joints, springs: @springs, strut_count: @strut_count, tether: @tether, factor }
 }
 
-// The same springs, on the fine tethers.
-pub fn Springs.finer(self) -> Springs {
+// The same springs, on other tethers.
+pub fn Springs.with_tether(self, tether: F64) -> Springs {
   claim result.joint_count() == @joint_count() and result.strut_count == @strut_count
 
-  factor = factor_of(@joints, @springs, fine_tether)
-  Springs {
-    joints: @joints,
-    springs: @springs,
-    strut_count: @strut_count,
-    tether: fine_tether,
-    factor,
-  }
+  factor = factor_of(@joints, @springs, tether)
+  Springs { joints: @joints, springs: @springs, strut_count: @strut_count, tether, factor }
 }
 
 // Claims call `pinned_at`, so it has to be proved to return. That only works while it and
@@ -169,41 +161,21 @@ fn Joint.entries(self, pull: Vector) -> List<Entry> {
   [Entry { column: @column, value: scaled.x }, Entry { column: @column + 1, value: scaled.y }]
 }
 
-// Returns each strut's tension under the net force on each joint. If the struts can't balance
-// those, that's only an attempt, so the caller has to check it.
-pub fn Springs.tensions(self, forces: [Vector]) -> List<F64> {
-  proved require forces.size == @joint_count()
-  claim result.size == @strut_count
+// Each strut's tension, and the force that those leave unbalanced at each joint.
+pub data Attempt { tensions: List<F64>, unbalanced: List<Vector> }
 
-  largest = forces.map(force => force.max_abs_component()).max() else 0.0
-  if largest == 0.0 { return List.filled(@strut_count, 0.0) }
-
-  relative = forces.map(force => force / largest)
-  var best = @attempt(relative)
-  if not are_within(best.unbalanced, tolerated_imbalance) {
-    finer = @finer().attempt(relative)
-
-    // Large tensions leave that much by rounding alone, and then the first answer is as good.
-    if longest(finer.unbalanced) < longest(best.unbalanced) / 10.0 { best = finer }
-  }
-
-  best.tensions.map(tension => tension * largest)
-}
-
-// Each strut's tension, and the force that those leave over at each joint.
-type Attempt { tensions: List<F64>, unbalanced: List<Vector> }
-
-// The forces should be about 1 at most.
-fn Springs.attempt(self, forces: [Vector]) -> Attempt {
+// Tries to balance the net force on each joint. Those should be about 1 at most.
+pub fn Springs.attempt(self, forces: [Vector]) -> Attempt {
   proved require forces.size == @joint_count()
   claim result.tensions.size == @strut_count
 
   var tensions = List.filled(@strut_count, 0.0), unbalanced = copy forces
   for _ in 0..max_corrections {
-    // Even a rounding error sends a loose joint a long way on its tether, which would drown the
+    // Even a rounding error sends a free joint a long way on its tether, which would drown the
     // struts' stretches. So the tethers' part is taken out first.
-    loose = @tether_forces(unbalanced)
-    moves = @displacements(List.filled_by(loose.size, at => unbalanced[at] - loose[at]))
+    on_tethers = @tether_forces(unbalanced)
+    on_struts = List.filled_by(on_tethers.size, at => unbalanced[at] - on_tethers[at])
+    moves = @displacements(on_struts)
     for spring in @springs {
       stretch = (moves[spring.to] - moves[spring.from]).dot(spring.direction)
       tension = stretch * spring.root * spring.root
@@ -217,8 +189,6 @@ fn Springs.attempt(self, forces: [Vector]) -> Attempt {
 
   Attempt { tensions, unbalanced }
 }
-
-fn longest(forces: [Vector]) -> F64 { forces.map(force => force.length()).max() else 0.0 }
 
 // This is false for a NaN.
 pub fn are_within(forces: [Vector], limit: F64) -> Bool {
@@ -234,6 +204,7 @@ pub fn Springs.uncarried(self, forces: [Vector]) -> List<Vector> {
   @tether_forces(@tether_forces(forces))
 }
 
+// Returns the part of each force that ends up on the tethers.
 pub fn Springs.tether_forces(self, forces: [Vector]) -> List<Vector> {
   proved require forces.size == @joint_count()
   claim result.size == @joint_count()
