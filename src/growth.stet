@@ -50,7 +50,7 @@ pub type Growth {
   fade_below: Fraction,
   tries: Tries = Tries(),  // Only an unbraced growth records any.
 }
-  claim spends_exactly(@frame.members, @budget)
+  claim material.spend(@frame.members.map(member => member.units), @budget)
   claim every member in @frame.members { member.is_of(@skeleton.lattice) }
   claim are_in_order(@frame.members)
   claim are_solved(@skeleton.lattice, @frame.members)
@@ -61,6 +61,21 @@ pub type Growth {
   claim @skeleton.is_braced == (@bracing is not none)
   claim if @bracing is not none { are_rigid(@skeleton.lattice, @frame.members) }
   claim have_least_shares(@frame.members, @budget, @bracing)
+  // A round or a cut leaves what the user gave alone, and adds one stage to the history. One that
+  // fails changes nothing.
+  claim every method {
+    @budget == old @budget and identical(@lattice(), (old self).lattice())
+  }
+  claim every method { identical(@bracing, old @bracing) }
+  claim every method {
+    if succeeds { @frame.history.size == old @frame.history.size + 1 }
+  }
+  claim every method {
+    identical(@frame.history[..old @frame.history.size], old @frame.history)
+  }
+  claim every method {
+    if fails { identical(self, old self) }
+  }
 
 // The rule about support holds of the members' struts.
 pub spec fn are_enough(lattice: Lattice, members: [Member]) -> Bool {
@@ -86,10 +101,6 @@ spec fn presence(members: [Member], strut_count: Int) -> [Bool] {
 
 // The lattice that the frame is grown from.
 pub spec fn Growth.lattice(self) -> Lattice { @skeleton.lattice }
-
-spec fn spends_exactly(members: [Member], budget: Int) -> Bool {
-  members.sum(member => member.units) == budget and every member in members { member.units >= 1 }
-}
 
 // Starts with every strut equally thick. A strut will fade once its effort is less than
 // `fade_below` of the average member's. With `bracing`, the frame stays rigid, and that fraction of
@@ -149,11 +160,7 @@ fn has_work(lattice: Lattice) -> Bool {
 
 // Grows for one round. It can only fail with `:beyond_precision`, and then nothing has changed.
 pub fn Growth.step(edit self) fails Refusal {
-  claim @budget == old @budget and identical(@lattice(), (old self).lattice())
-  claim identical(@bracing, old @bracing)
-  claim if fails { fails :beyond_precision and identical(self, old self) }
-  claim if succeeds { @frame.history.size == old @frame.history.size + 1 }
-  claim identical(@frame.history[..old @frame.history.size], old @frame.history)
+  claim if fails { fails :beyond_precision }
 
   // A strut that has been pruned never comes back.
   claim every member in @frame.members { has_strut(old @frame.members, member.strut) }
@@ -171,12 +178,6 @@ pub fn Growth.step(edit self) fails Refusal {
 // That counts as a round. It's refused if there's no such member, if a load needs it, or if a
 // braced frame wouldn't be rigid without it, and then nothing has changed.
 pub fn Growth.cut(edit self, strut: Int) fails Refusal {
-  claim @budget == old @budget and identical(@lattice(), (old self).lattice())
-  claim identical(@bracing, old @bracing)
-  claim if fails { identical(self, old self) }
-  claim if succeeds { @frame.history.size == old @frame.history.size + 1 }
-  claim identical(@frame.history[..old @frame.history.size], old @frame.history)
-
   // That member has gone, the others are all still there, and none has come back.
   claim if succeeds {
     every other: Int {
@@ -214,11 +215,7 @@ fn Growth.regrow(edit self, take skeleton: Skeleton) fails Refusal {
   proved require skeleton.is_braced == @skeleton.is_braced
   proved require every strut, alive in skeleton.is_alive { not alive or @skeleton.is_alive[strut] }
 
-  claim @budget == old @budget and identical(@lattice(), (old self).lattice())
-  claim identical(@bracing, old @bracing)
-  claim if fails { fails :beyond_precision and identical(self, old self) }
-  claim if succeeds { @frame.history.size == old @frame.history.size + 1 }
-  claim identical(@frame.history[..old @frame.history.size], old @frame.history)
+  claim if fails { fails :beyond_precision }
   claim if succeeds { @skeleton.is_alive == (old skeleton).is_alive }
 
   survivors =
@@ -248,7 +245,7 @@ fn build(
   proved require every strut in struts { 0 <= strut < lattice.struts.size }
 
   claim if succeeds {
-    spends_exactly(result, budget) and are_solved(lattice, result)
+    material.spend(result.map(member => member.units), budget) and are_solved(lattice, result)
   }
 
   claim if succeeds { have_least_shares(result, budget, bracing) }
