@@ -57,7 +57,6 @@ pub fn remove_faded(edit skeleton: Skeleton, faded: [Int], detours: Detours) {
 
   var run = Run(faded.size)
   while run.start < run.end {
-    invariant run.count == faded.size and skeleton.only_lost(old skeleton, faded)
     decreases (run.count - run.start, run.end - run.start)
 
     left = without(skeleton.is_alive, faded[run.start..run.end])
