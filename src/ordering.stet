@@ -1,28 +1,38 @@
 // Orders the joints to keep the solver's band narrow, since its work grows with the band's width.
-import ./lattice { Strut }
+
+// For each joint, the joints that it shares a strut with.
+pub type Neighbors { lists: List<List<Int>> }
+  claim every list in @lists { are_joints(list, @lists.size) }
+
+pub spec fn Neighbors.joint_count(self) -> Int { @lists.size }
+
+pub fn Neighbors.new(joint_count: Size) -> Neighbors {
+  claim result.joint_count() == joint_count
+
+  Neighbors { lists: List.filled(joint_count, List<Int>()) }
+}
+
+pub fn Neighbors.join(edit self, from: Int, to: Int) {
+  proved require 0 <= from < @joint_count(), 0 <= to < @joint_count()
+  claim @joint_count() == (old self).joint_count()
+
+  @lists[from].push(to)
+  @lists[to].push(from)
+}
 
 // Orders the joints so that neighbors are close together, however the user numbered them. Each
 // connected piece is swept breadth first, from one of its far ends.
-pub fn banded_order(joint_count: Size, struts: [Strut]) -> List<Int> {
-  proved require every strut in struts {
-    0 <= strut.from < joint_count and 0 <= strut.to < joint_count
-  }
+pub fn Neighbors.banded_order(self) -> List<Int> {
+  claim result.size <= @joint_count() and are_joints(result, @joint_count())
 
-  claim result.size <= joint_count and are_joints(result, joint_count)
-
-  var neighbors = List.filled(joint_count, List<Int>())
-  for strut in struts {
-    neighbors[strut.from].push(strut.to)
-    neighbors[strut.to].push(strut.from)
-  }
-
+  joint_count = @lists.size
   var is_seen = List.filled(joint_count, false), is_placed = List.filled(joint_count, false)
   var order = List<Int>()
   for joint in 0..joint_count {
     invariant order.size + unmarked(is_placed) == joint_count and are_joints(order, joint_count)
 
-    far_end = sweep(neighbors, edit is_seen, joint).last() else continue
-    order.append(sweep(neighbors, edit is_placed, far_end))
+    far_end = sweep(@lists, edit is_seen, joint).last() else continue
+    order.append(sweep(@lists, edit is_placed, far_end))
   }
 
   order

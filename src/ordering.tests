@@ -1,4 +1,5 @@
 import random
+import ./lattice { Strut }
 import ./samples { cantilever }
 
 test "each joint is placed once and near its neighbors, however they're numbered" (seed: u32) {
@@ -8,7 +9,9 @@ test "each joint is placed once and near its neighbors, however they're numbered
   var numbers = List.filled_by(61, joint => joint)
   rng.shuffle(edit numbers)
   struts = boom.struts.map(strut => Strut { from: numbers[strut.from], to: numbers[strut.to] })
-  order = banded_order(61, struts)
+  var neighbors = Neighbors(61)
+  for strut in struts { neighbors.join(strut.from, strut.to) }
+  order = neighbors.banded_order()
   expect order.sorted() == numbers.sorted()
 
   // From a corner, the sweep reaches three joints and then two at a time.

@@ -9,8 +9,8 @@
 // - It's *on the tethers* if they take it in one solve. That has some that the struts could carry.
 // - It's *uncarried* if it's still on the tethers after the struts have had a second try.
 import ./band { Entry, Factor }
-import ./lattice { Lattice, Load, Strut, Vector, are_on_joints }
-import ./ordering { banded_order }
+import ./lattice { Lattice, Load, Vector, are_on_joints }
+import ./ordering { Neighbors }
 
 // The square root of a tether's stiffness, as a fraction of that of its joint's stiffest strut. It
 // has to be well above a float's rounding, and well below the softest way in which a frame bends.
@@ -77,18 +77,19 @@ fn assemble(lattice: Lattice, roots: [F64]) -> Springs {
   claim result.joint_count() == lattice.joints.size and result.strut_count == roots.size
 
   var springs = List<Spring>(), stiffest = List.filled(lattice.joints.size, 0.0)
+  var neighbors = Neighbors(lattice.joints.size)
   for strut, root in roots {
     invariant are_between_joints(springs, lattice.joints.size)
 
     if root == 0.0 { continue }
     (from, to) = (lattice.struts[strut].from, lattice.struts[strut].to)
     springs.push(Spring { strut, from, to, direction: lattice.direction(strut), root })
+    neighbors.join(from, to)
     for joint in [from, to] { stiffest[joint] = max(stiffest[joint], root) }
   }
 
   var joints = lattice.freedoms().map(freedom => Joint { column: 0, freedom, scale: 1.0 })
-  ends = springs.map(spring => Strut { from: spring.from, to: spring.to })
-  for place, joint in banded_order(joints.size, ends) {
+  for place, joint in neighbors.banded_order() {
     joints[joint].column = 2 * place
     if stiffest[joint] > 0.0 { joints[joint].scale = stiffest[joint] }
   }
